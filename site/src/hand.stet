@@ -1,0 +1,60 @@
+// A hand is all the samples that one person has written.
+import json { Json }
+
+// Samples are measured from the baseline, with y pointing down. These are the other guidelines.
+pub const ascender_line = -200
+pub const waist_line = -100
+pub const descender_line = 100
+
+// These are the edges of the box that a sample is written in.
+pub const box_width = 360
+pub const box_top = -260
+pub const box_bottom = 140
+
+pub const boxes_per_sheet = 3
+
+pub type BoxIndex = Int where 0 <= it < boxes_per_sheet
+
+// A place in a box that the pen passed through.
+pub data Spot { x: Int, y: Int } where 0 <= x <= box_width and box_top <= y <= box_bottom
+
+// Where the pen went between touching the paper and leaving it.
+pub type Stroke = List<Spot> where it.size >= 1
+
+pub data Sample { strokes: List<Stroke> = [] }
+
+pub fn Sample.is_written(self) -> Bool { not @strokes.is_empty() }
+
+// The boxes for one character. Any of them may be left empty.
+pub data Sheet { boxes: List<Sample> } where boxes.size == boxes_per_sheet
+
+pub fn Sheet.new() -> Sheet { Sheet { boxes: List.filled(boxes_per_sheet, Sample {}) } }
+
+pub data Hand { sheets: Map<Text, Sheet> }
+pub Hand is Json
+
+pub fn Hand.new() -> Hand { Hand { sheets: Map() } }
+
+pub fn Hand.sheet(self, symbol: Str) -> Sheet { @sheets.get(symbol) else Sheet() }
+
+pub fn Hand.samples(self, symbol: Str) -> List<Sample> {
+  claim every sample in result {
+    sample.strokes.size >= 1 and @sheet(symbol).boxes.has(sample)
+  }
+
+  claim every sample in @sheet(symbol).boxes { sample.strokes.is_empty() or result.has(sample) }
+
+  @sheet(symbol).boxes.filter(sample => sample.is_written())
+}
+
+pub fn Hand.knows(self, symbol: Str) -> Bool { not @samples(symbol).is_empty() }
+
+// Puts a sample in the first empty box. Returns false if there's no room, or it's there already.
+pub fn Hand.add(edit self, symbol: Str, sample: Sample) -> Bool {
+  var sheet = @sheet(symbol)
+  if sheet.boxes.has(sample) { return false }
+  free = sheet.boxes.find_where(other => not other.is_written()) else return false
+  sheet.boxes[free] = sample
+  @sheets[symbol] = sheet
+  true
+}

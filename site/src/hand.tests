@@ -1,0 +1,26 @@
+import ./fixtures { hand_of, slash }
+
+test "an empty box isn't a sample" {
+  var hand = Hand()
+  hand.sheets["a"] = Sheet()
+  expect not hand.knows("a")
+  hand.sheets["a"] = Sheet { boxes: [Sample {}, Sample {}, slash(50)] }
+  expect hand.samples("a") == [slash(50)]
+  expect not hand.knows("A")
+}
+
+test "a sheet takes three different samples and no more" {
+  var hand = Hand()
+  expect hand.add("a", slash(1))
+  expect not hand.add("a", slash(1))
+  expect hand.add("a", slash(2))
+  expect hand.add("a", slash(3))
+  expect not hand.add("a", slash(4))
+  expect hand.samples("a") == [slash(1), slash(2), slash(3)]
+}
+
+test "a saved hand reads back, unless its ink is outside the box" {
+  saved = json.encode(hand_of("aab"))
+  expect json.try_decode<Hand>(saved) == hand_of("aab")
+  expect json.try_decode<Hand>(saved.replace("-100", "-999")) is none
+}
