@@ -1,0 +1,79 @@
+// A script says which sample stands for each character of a message.
+import random
+import ./hand { Hand, Sample }
+import ./symbols { needs_ink }
+
+// `choice` is the sample's place among those of its symbol. A blank's sample has no strokes.
+pub data Pick { symbol: Text, choice: Int = 0, sample: Sample = Sample {} }
+
+// The symbols that have to be asked for, each once, in the order that they were typed.
+pub fn missing(hand: Hand, typed: [Text]) -> List<Text> {
+  claim every symbol in typed { result.has(symbol) == lacks(hand, symbol) }
+  claim every symbol in result { typed.has(symbol) }
+
+  var wanted = List<Text>()
+  for symbol in typed {
+    if lacks(hand, symbol) and not wanted.has(symbol) { wanted.push(symbol) }
+  }
+
+  wanted
+}
+
+pub fn lacks(hand: Hand, symbol: Str) -> Bool {
+  claim result == (needs_ink(symbol) and hand.samples(symbol).size == 0)
+
+  needs_ink(symbol) and not hand.knows(symbol)
+}
+
+// Gives none until every symbol has a sample. `variety` is the chance that a letter is picked at
+// random. Otherwise the first sample is used, unless that would repeat the one before it.
+pub fn pick_samples(hand: Hand, typed: [Text], variety: F64, seed: Int) -> List<Pick>? {
+  claim (result is none) == typed.any(symbol => lacks(hand, symbol))
+  claim if result is some(picks) {
+    picks.size == typed.size
+      and (every i in 0..picks.size { picks[i].symbol == typed[i] and is_from(hand, picks[i]) })
+      and (every i in 1..picks.size { may_follow(hand, picks[i - 1], picks[i]) })
+  }
+
+  var picks = List<Pick>()
+  var rng = random.new(seed)
+  for symbol in typed {
+    if lacks(hand, symbol) { return none }
+
+    // Both numbers are always drawn, so that turning the dial doesn't reshuffle the whole note.
+    (is_varied, wish) = (rng.float() < variety, rng.below(600))
+    picks.push(pick_after(picks.last(), hand, symbol, if is_varied { wish } else { 0 }))
+  }
+
+  picks
+}
+
+fn pick_after(previous: read Pick?, hand: Hand, symbol: Str, wish: Size) -> Pick {
+  proved require not lacks(hand, symbol)
+  claim result.symbol == symbol and is_from(hand, result)
+  claim if previous is some(before) { may_follow(hand, before, result) }
+
+  if not needs_ink(symbol) { return Pick { symbol } }
+  samples = hand.samples(symbol)
+  var choice = wish % samples.size
+  if previous is some(before) and before.symbol == symbol and before.choice == choice {
+    choice = if choice + 1 < samples.size { choice + 1 } else { 0 }
+  }
+
+  Pick { symbol, choice, sample: samples[choice] }
+}
+
+// A visible character is written with one of its own samples, and a blank with nothing.
+pub spec fn is_from(hand: Hand, pick: Pick) -> Bool {
+  if needs_ink(pick.symbol) {
+    hand.samples(pick.symbol).get(pick.choice) == pick.sample
+  } else {
+    pick.sample.strokes.is_empty()
+  }
+}
+
+// Doubled letters use different samples when two exist.
+pub spec fn may_follow(hand: Hand, first: Pick, second: Pick) -> Bool {
+  is_doubled = first.symbol == second.symbol and needs_ink(second.symbol)
+  not is_doubled or hand.samples(second.symbol).size < 2 or first.choice != second.choice
+}

@@ -1,0 +1,21 @@
+// A symbol is one character as a reader would count it, even if it's made of several code points,
+// as a flag or an accented letter may be.
+import unicode
+
+pub fn split(message: Str) -> List<Text> {
+  var symbols = List<Text>()
+  for symbol in unicode.graphemes(message) { symbols.push(symbol) }
+  symbols
+}
+
+// Spaces, line breaks and invisible characters leave no ink, so nobody is asked to write them.
+pub fn needs_ink(symbol: Str) -> Bool { unicode.trim(symbol).char_list().any(is_visible) }
+
+fn is_visible(character: Char) -> Bool {
+  is_control = character is '\u{0}'..='\u{1f}' | '\u{7f}'..='\u{9f}'
+  not is_control and not unicode.is_default_ignorable(character)
+}
+
+pub fn is_line_break(symbol: Str) -> Bool {
+  symbol is "\n" | "\r\n" | "\r" | "\u{2028}" | "\u{2029}"
+}
