@@ -1,4 +1,5 @@
 // These are small samples and hands for the other tests to use.
+import ./crossing { Point, Trail }
 import ./hand { Hand, Sample, Spot, Stroke }
 
 pub fn stroke(places: [(Int, Int)]) -> Stroke { places.map(((x, y)) => Spot { x, y }) }
@@ -16,3 +17,5 @@ pub fn hand_of(characters: Str) -> Hand {
 
   hand
 }
+
+pub fn trail(places: [(Int, Int)]) -> Trail { places.map(((x, y)) => Point { x, y }) }
