@@ -1,0 +1,55 @@
+// A shape is a sample that has been smoothed, and whose pen has been followed in and out.
+import ./curve { Curve, Vector }
+import ./hand { Sample, Stroke, waist_line }
+
+const point_spacing = 8.0
+
+// The pen enters at the start of the stroke `entry`, and leaves at the end of the stroke `exit`.
+pub data Shape { strokes: List<Curve>, entry: Int = 0, exit: Int = 0 }
+
+pub fn Shape.of(sample: Sample) -> Shape {
+  claim result.strokes.size == sample.strokes.size
+
+  strokes = sample.strokes.map(smoothed)
+  longest = strokes.max_by(stroke => curve.length(stroke)) else return Shape { strokes }
+  in_body = strokes.map(stroke => stroke == longest or not is_afterthought(stroke, longest))
+  Shape {
+    strokes,
+    entry: in_body.find(true) else 0,
+    exit: in_body.find_last_where(it => it) else 0,
+  }
+}
+
+pub fn smoothed(stroke: Stroke) -> Curve {
+  curve.smooth(stroke.map(spot => Vector { x: F64(spot.x), y: F64(spot.y) }), point_spacing)
+}
+
+// Dots, accents and crossbars aren't where a letter joins on, whenever they were drawn.
+fn is_afterthought(stroke: Curve, longest: Curve) -> Bool {
+  box = Bounds.of([stroke])
+  is_speck = curve.length(stroke) < curve.length(longest) * 0.25
+  is_accent = box.bottom < F64(waist_line)
+  is_crossbar = box.height() < box.width() * 0.4 and box.bottom < F64(waist_line) * 0.4
+  is_speck or is_accent or is_crossbar
+}
+
+pub fn Shape.entry_point(self) -> Vector? { (try @strokes.get(@entry)).first() }
+pub fn Shape.exit_point(self) -> Vector? { (try @strokes.get(@exit)).last() }
+
+pub data Bounds { left: F64 = 0.0, right: F64 = 0.0, top: F64 = 0.0, bottom: F64 = 0.0 }
+
+pub fn Bounds.of(strokes: [Curve]) -> Bounds {
+  start = strokes.first()?.first() else return Bounds {}
+  var box = Bounds { left: start.x, right: start.x, top: start.y, bottom: start.y }
+  for stroke in strokes {
+    for point in stroke {
+      (box.left, box.right) = (min(box.left, point.x), max(box.right, point.x))
+      (box.top, box.bottom) = (min(box.top, point.y), max(box.bottom, point.y))
+    }
+  }
+
+  box
+}
+
+pub fn Bounds.width(self) -> F64 { @right - @left }
+pub fn Bounds.height(self) -> F64 { @bottom - @top }

@@ -1,0 +1,31 @@
+import ./fixtures { stroke }
+
+fn ends(strokes: [Stroke]) -> Text {
+  shape = Shape.of(Sample { strokes })
+  (some(entry), some(exit)) = (shape.entry_point(), shape.exit_point()) else return "nowhere"
+  "{entry.x.to_fixed(0)},{entry.y.to_fixed(0)} to {exit.x.to_fixed(0)},{exit.y.to_fixed(0)}"
+}
+
+test "an i is entered and left by its stem, whether it's dotted first or last" {
+  (stem, dot) = (stroke([(50, -100), (50, -10), (70, 0)]), stroke([(50, -150)]))
+  expect ends([stem, dot]) == "50,-100 to 70,0"
+  expect ends([dot, stem]) == "50,-100 to 70,0"
+}
+
+test "a t isn't left by its crossbar" {
+  expect ends([stroke([(50, -170), (50, 0)]), stroke([(10, -90), (100, -98)])]) == "50,-170 to 50,0"
+}
+
+test "a long accent isn't part of the letter's body" {
+  expect ends([stroke([(50, -90), (50, 0)]), stroke([(40, -130), (80, -190)])]) == "50,-90 to 50,0"
+}
+
+test "a k is entered by its stem, and left by its leg" {
+  (stem, leg) = (stroke([(20, -200), (20, 0)]), stroke([(80, -100), (20, -50), (90, 0)]))
+  expect ends([stem, leg]) == "20,-200 to 90,0"
+}
+
+test "a lone dot has both ends, and a blank has neither" {
+  expect ends([stroke([(9, 0)])]) == "9,0 to 9,0"
+  expect ends([]) == "nowhere"
+}
