@@ -1,0 +1,55 @@
+// This looks for a line from where the pen leaves one letter to where it enters the next. The
+// curves are only proposals, and the exact check in crossing.stet decides.
+import ./crossing { Point, Trail, is_clear }
+import ./curve { Arc, Vector }
+import ./ink { Ink, to_point, to_vector }
+
+const pieces_in_a_join = 12
+
+// A blocked link keeps the line that was turned down, so that the page can show why.
+pub type Link = lifted | joined(Trail) | blocked(Trail)
+
+// The line runs from one letter's exit to the other's entry, and touches neither on the way.
+pub fn connects_cleanly(line: [Point], left: Ink, right: Ink) -> Bool {
+  line.size >= 2
+    and left.exit_point() == line[0]
+    and right.entry_point() == line[line.size - 1]
+    and is_clear(line, left.strokes)
+    and is_clear(line, right.strokes)
+}
+
+// A pen doesn't go backward to join on, or farther than `reach`.
+pub fn link(left: Ink, right: Ink, reach: F64) -> Link {
+  claim if result is :joined(line) { connects_cleanly(line, left, right) }
+
+  (some(exit), some(entry)) = (left.exit_point(), right.entry_point()) else return :lifted
+  (from, to) = (to_vector(exit), to_vector(entry))
+  if to.x <= from.x or (to - from).length() > reach { return :lifted }
+
+  arcs = proposals(from, left.exit_heading(), right.entry_heading(), to)
+  for arc in arcs {
+    line =
+      List.filled_by(pieces_in_a_join + 1, i => to_point(arc.at(F64(i) / F64(pieces_in_a_join))))
+    if connects_cleanly(line, left, right) { return :joined(line) }
+  }
+
+  :blocked([exit, entry])
+}
+
+// The most graceful comes first.
+fn proposals(from: Vector, leaving: Vector, arriving: Vector, to: Vector) -> List<Arc> {
+  (span, along) = ((to - from).length(), (to - from).direction())
+  level = Vector { x: 1.0 }
+
+  // A stroke that's heading right flows into the join. Any other meets it at a corner.
+  onward = if leaving.x > 0.3 { leaving } else { (along + level).direction() }
+  inward = if arriving.x > 0.3 and arriving.dot(along) > 0.3 { arriving } else { along }
+
+  flowing = Arc { from, leaving: onward * span * 0.35, arriving: inward * span * 0.35, to }
+  straight = Arc { from, leaving: along * span / 3.0, arriving: along * span / 3.0, to }
+
+  // This one climbs over the top of a round letter, such as an a, which starts on its far side.
+  climb = Vector { x: 0.25, y: -0.2 }
+  arched = Arc { from, leaving: climb * span, arriving: Vector { x: 0.66, y: 0.42 } * span, to }
+  [flowing, straight, arched]
+}
