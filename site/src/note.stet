@@ -1,0 +1,65 @@
+// A note is a message in ink. This is where the page's rules come together.
+import unicode
+import ./hand { Hand }
+import ./ink { Ink }
+import ./join { Link, connects_cleanly }
+import ./layout
+import ./script { Pick, is_from, lacks, may_follow }
+
+// The longest join, in a sample's units. It gets from the baseline to the top of a printed l.
+const longest_join = 230.0
+
+// `link` is how the pen came here from the letter before. A blank is a letter with no strokes.
+pub data Letter { pick: Pick, ink: Ink, link: Link }
+
+pub type Note {
+  pub readonly letters: List<Letter>,
+  pub readonly scale: F64,
+  pub readonly first_baseline: F64,
+}
+  // Letters are joined only when the connecting line cuts through neither.
+  claim every i in 0..@letters.size {
+    if @letters[i].link is :joined(line) {
+      i > 0 and connects_cleanly(line, @letters[i - 1].ink, @letters[i].ink)
+    }
+  }
+  // No letter loses a stroke or gains one.
+  claim every letter in @letters { letter.ink.strokes.size == letter.pick.sample.strokes.size }
+
+pub fn compose(hand: Hand, typed: [Text], seed: Int) -> Note? {
+  // Nothing is written while a sample is missing, and nothing else stops a note.
+  claim (result is none) == typed.any(symbol => lacks(hand, symbol))
+  claim if result is some(note) { spells(note.letters, hand, typed) }
+  claim if result is some(note) {
+    every i in 1..note.letters.size {
+      may_follow(hand, note.letters[i - 1].pick, note.letters[i].pick)
+    }
+  }
+
+  picks = try script.pick_samples(hand, typed, 1.0, seed)
+  placed = layout.lay_out(picks)
+  var letters = List<Letter>()
+  for i, pick in picks {
+    link: Link = if i > 0 and may_join(picks[i - 1].symbol, pick.symbol) {
+      join.link(placed.inks[i - 1], placed.inks[i], longest_join * placed.scale)
+    } else {
+      :lifted
+    }
+
+    letters.push(Letter { pick, ink: placed.inks[i], link })
+  }
+
+  Note { letters, scale: placed.scale, first_baseline: placed.first_baseline }
+}
+
+// The letters are exactly the typed characters, in order, each from one of its own samples.
+spec fn spells(letters: [Letter], hand: Hand, typed: [Text]) -> Bool {
+  letters.size == typed.size and every i in 0..typed.size {
+    letters[i].pick.symbol == typed[i] and is_from(hand, letters[i].pick)
+  }
+}
+
+// Nobody joins up digits or punctuation, or runs on into a capital.
+fn may_join(left: Str, right: Str) -> Bool {
+  left.char_list().any(unicode.is_letter) and right.char_list().any(unicode.is_lower)
+}
