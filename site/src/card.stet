@@ -1,0 +1,51 @@
+// This draws the card, with the note on it or else the reason that there isn't one.
+import ./desk
+import ./layout { card_height, card_width }
+import ./note { Letter }
+import ./paths { line_path, nib_width, swell_path }
+
+pub view Card() {
+  <div class="note-card">
+    <svg
+      id="note"
+      viewBox="0 0 {card_width} {card_height}"
+      role="img"
+      aria-label="The handwritten note"
+    >
+      <rect width="100%" height="100%" fill="#fdf8ec"/>
+      if desk.note is some(note) {
+        <g color="#1f2f5c" stroke-width={nib_width(note.scale)}>
+          for i, letter in note.letters key i {
+            <WrittenLetter letter={letter} nib={nib_width(note.scale)}/>
+          }
+        </g>
+      }
+    </svg>
+    <Holdup/>
+  </div>
+}
+
+view WrittenLetter(letter: Letter, nib: F64) {
+  <g class="letter" data-symbol={letter.pick.symbol}>
+    if letter.link is :joined(line) { <path class="line join" d={line_path([line])}/> }
+    <path class="line strokes" d={line_path(letter.ink.strokes)}/>
+    <path fill="currentColor" d={swell_path(letter.ink.strokes, nib)}/>
+  </g>
+}
+
+view Holdup() {
+  <div class="holdup" role="status">
+    if desk.is_too_long {
+      extra = desk.typed.size - desk.most_characters
+      <div class="slip">
+        <h2>"That’s a letter, not a card."</h2>
+        <p>"Take out {extra.with_noun("character", "characters")}, and it will fit."</p>
+      </div>
+    } else if desk.message.is_blank() {
+      <div class="slip">
+        <h2>"Lost for words? How human."</h2>
+        <p>"Type a message, and it will be written here."</p>
+      </div>
+    }
+  </div>
+}

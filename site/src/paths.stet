@@ -1,0 +1,46 @@
+// This turns ink into SVG path data. The pen's line is drawn through exactly the points that the
+// joins were checked against, with no smoothing afterward.
+import math { pi }
+import ./crossing { Point, Trail }
+import ./curve { Vector }
+import ./ink { to_point, to_vector }
+
+pub fn nib_width(scale: F64) -> F64 { (6.5 * scale).round_to(1) }
+
+pub fn line_path(trails: [Trail]) -> Text { trails.map(polyline).join(" ") }
+
+// A lone point needs a line of no length, or its round cap isn't drawn.
+fn polyline(trail: [Point]) -> Text {
+  points = trail.map(point => "{point.x},{point.y}").join(" ")
+  if trail.size == 1 { "M{points} {points}" } else { "M{points}" }
+}
+
+// A nib spreads as it's pulled downward. These are the swellings, to be filled in over the line.
+pub fn swell_path(trails: [Trail], nib: F64) -> Text {
+  trails.flat_map(downstrokes).map(run => "{polyline(swelling(run, nib))}Z").join(" ")
+}
+
+fn downstrokes(trail: [Point]) -> List<Trail> {
+  var runs = List<Trail>(), start = 0
+  for end in 1..=trail.size {
+    if end < trail.size and trail[end].y > trail[end - 1].y { continue }
+    if end - start >= 4 { runs.push(trail[start..end]) }
+    start = end
+  }
+
+  runs
+}
+
+// An outline that goes down one side of a downstroke, and back up the other.
+fn swelling(run: [Point], nib: F64) -> Trail {
+  var down: Trail = [], up: Trail = []
+  for i in 1..run.size - 1 {
+    along = (to_vector(run[i + 1]) - to_vector(run[i - 1])).direction()
+    pressure = (pi * F64(i) / F64(run.size - 1)).sin() * along.y
+    across = Vector { x: along.y, y: -along.x } * nib * (0.42 + 0.42 * pressure)
+    down.push(to_point(to_vector(run[i]) + across))
+    up.push(to_point(to_vector(run[i]) - across))
+  }
+
+  down + up.reversed()
+}

@@ -1,0 +1,22 @@
+// These read the card back, for the page tests.
+import test_tabs { BrowserTab, css }
+
+fn letter_at(place: Int) -> Text { "#note .letter:nth-of-type({place + 1})" }
+
+// The characters that are on the card.
+pub fn written(tab: BrowserTab) -> Text {
+  count = tab.count(css("#note .letter"))
+  List.filled_by(count, i => tab.attribute(css(letter_at(i)), "data-symbol") else "?").join("")
+}
+
+// The path data of a letter's "strokes" or its "join".
+pub fn path_of(tab: BrowserTab, place: Int, part: Str = "strokes") -> Text {
+  tab.attribute(css("{letter_at(place)} .{part}"), "d") else panic("the path has no data")
+}
+
+pub fn points_of(tab: BrowserTab, place: Int, part: Str = "strokes") -> List<(Int, Int)> {
+  path_of(tab, place, part).replace("M", "").split_text(" ").map(pair => {
+    [some(x), some(y)] = pair.split_text(",").map(it => it.to_int()) else panic("it isn't x,y")
+    (x, y)
+  })
+}
