@@ -48,9 +48,9 @@ pub fn smooth(places: [Vector], spacing: F64) -> Curve {
   curve
 }
 
-// A turn of more than a right angle is kept as a corner, like the point of a v.
+// A pause, or a turn of well over a right angle, is kept as a corner, like the point of a v.
 fn tangent(chord: Vector, neighbor: Vector) -> Vector {
-  is_corner = chord.dot(neighbor) <= 0.0
+  is_corner = neighbor.length() == 0.0 or chord.direction().dot(neighbor.direction()) < -0.25
   heading = if is_corner { chord } else { chord.direction() + neighbor.direction() }
   heading.direction() * chord.length() * 0.36
 }

@@ -61,7 +61,7 @@ H 18,180 13,90 6,0 / 106,182 99,90 96,0 / 0,84 54,90 114,98
 I 42,176 37,90 32,2 / 8,174 42,177 76,180 / 0,0 34,2 70,4
 J 78,176 74,80 62,10 34,-14 6,4 0,34 / 30,172 74,177 116,180
 K 18,180 13,90 8,0 / 100,180 60,124 16,84 52,66 84,16 112,2
-L 26,180 18,90 8,2 52,5 100,2
+L 26,180 18,90 8,2 8,2 52,5 100,2
 M 0,0 14,90 28,178 48,106 70,44 100,112 130,180 134,90 142,0
 N 4,0 11,90 18,178 56,86 96,2 106,92 114,184
 O 66,178 26,150 4,86 18,22 58,0 102,34 120,104 102,164 66,178 44,160

@@ -48,7 +48,9 @@ fn proposals(from: Vector, leaving: Vector, arriving: Vector, to: Vector) -> Lis
   flowing = Arc { from, leaving: onward * span * 0.35, arriving: inward * span * 0.35, to }
   straight = Arc { from, leaving: along * span / 3.0, arriving: along * span / 3.0, to }
 
-  // This one climbs over the top of a round letter, such as an a, which starts on its far side.
+  // A round letter, such as an a, starts on its far side and heads back, so the pen may climb over
+  // it. Arching into any other letter would look like a stray loop.
+  if arriving.x > -0.75 { return [flowing, straight] }
   climb = Vector { x: 0.25, y: -0.2 }
   arched = Arc { from, leaving: climb * span, arriving: Vector { x: 0.66, y: 0.42 } * span, to }
   [flowing, straight, arched]

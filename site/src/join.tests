@@ -32,3 +32,8 @@ test "the pen goes over the top of a bowl that it can't go straight through" {
 test "the pen doesn't join backward, from afar, or to a blank" {
   expect link(hook(), each(stem(40), stem(900), Ink { strokes: [] }), 300.0) == :lifted
 }
+
+test "the pen doesn't loop over a t's crossbar to get to its top" {
+  crossed = Ink { strokes: [trail([(130, -160), (130, 0)]), trail([(92, -100), (170, -100)])] }
+  expect link(hook(), crossed, 300.0) is :blocked(_)
+}

@@ -15,7 +15,7 @@ const writing_height = 8_000.0
 
 // These are in a sample's own units, in which a small letter is 100 high.
 pub const row_pitch = 310.0
-const letter_gap = 20.0
+const letter_gap = 25.0
 const word_gap = 88.0
 
 // A scale is the number of the card's units in one of a sample's.

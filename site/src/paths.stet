@@ -5,7 +5,7 @@ import ./crossing { Point, Trail }
 import ./curve { Vector }
 import ./ink { to_point, to_vector }
 
-pub fn nib_width(scale: F64) -> F64 { (6.5 * scale).round_to(1) }
+pub fn nib_width(scale: F64) -> F64 { (7.5 * scale).round_to(1) }
 
 pub fn line_path(trails: [Trail]) -> Text { trails.map(polyline).join(" ") }
 
