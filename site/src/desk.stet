@@ -1,5 +1,6 @@
 // The desk holds the message that's being written, and the note that it becomes.
 import ./edith { ediths_hand }
+import ./manner { Humanity, Manner }
 import ./note { compose }
 import ./symbols
 
@@ -12,9 +13,15 @@ const first_message = """
 pub const most_characters = 400
 
 pub var message: Text = first_message
+pub var humanity: Humanity = 55
 
 pub live typed = symbols.split(@message)
 pub live is_too_long = @typed.size > most_characters
-pub live note = if @is_too_long { none } else { compose(ediths_hand, @typed, 1) }
+
+pub live note = if @is_too_long {
+  none
+} else {
+  compose(ediths_hand, @typed, Manner.at(@humanity), 1)
+}
 
 pub fn set_message(text: Str) { @message = text }

@@ -1,7 +1,10 @@
 // This chooses how large to write, and puts each letter in its place on the card.
 import ./curve { Vector }
+import ./frailty { Frailty }
 import ./ink { Ink, to_point }
 import ./lines { Kind, Seat, Span }
+import ./manner { Manner }
+import ./robot
 import ./script { Pick }
 import ./shape { Bounds, Shape }
 import ./spacing
@@ -24,46 +27,53 @@ const scale_for_splitting_words = 2.5
 
 pub data Layout { inks: List<Ink>, scale: F64, first_baseline: F64 }
 
-pub fn lay_out(picks: [Pick]) -> Layout {
+pub fn lay_out(picks: [Pick], manner: Manner, seed: Int) -> Layout {
   claim result.inks.size == picks.size
   claim every i in 0..picks.size { result.inks[i].strokes.size == picks[i].sample.strokes.size }
 
-  shapes = picks.map(pick => Shape.of(pick.sample))
-  spans = measure(picks, shapes)
+  shapes = picks.map(pick => robot.stiffen(Shape.of(pick.sample), manner.stiffness))
+  spans = measure(picks, shapes, manner.stiffness)
   scale = fitting_scale(spans)
-  seats = lines.wrap(spans, writing_width / scale)
+  frailty = Frailty { manner, seed, row_width: writing_width / scale }
+  seats = lines.wrap(spans, frailty.room())
   origin = centered_origin(spans, seats, scale)
 
   var inks = List<Ink>()
   for i, shape in shapes {
-    left = Bounds.of(shape.strokes).left
-    shift = Vector { x: seats[i].x - left, y: F64(seats[i].row) * row_pitch }
-    strokes =
-      shape.strokes.map(stroke => stroke.map(point => to_point(origin + (point + shift) * scale)))
+    box = Bounds.of(shape.strokes)
+    slack = spans[i].right - spans[i].left - box.width()
+    shift = Vector { x: seats[i].x + slack / 2.0 - box.left }
+    row = seats[i].row
+    row_start = origin + Vector { y: F64(row) * row_pitch * scale }
+    strokes = shape.strokes.map(stroke => {
+      stroke.map(point => to_point(row_start + frailty.stray(point + shift, row, i) * scale))
+    })
+
     inks.push(Ink { strokes, entry: shape.entry, exit: shape.exit })
   }
 
   Layout { inks, scale, first_baseline: origin.y }
 }
 
-// Sets the whole message along one long line.
-fn measure(picks: [Pick], shapes: [Shape]) -> List<Span> {
+// Sets the whole message along one long line. A robot gives every character the same room.
+fn measure(picks: [Pick], shapes: [Shape], stiffness: F64) -> List<Span> {
   var spans = List<Span>()
   for i, shape in shapes {
     kind = kind_of(picks[i].symbol)
     width = if kind == :ink { Bounds.of(shape.strokes).width() } else { word_gap }
-    left = match spans.last() {
-      none => 0.0
-      some(before) if before.kind == :ink and kind == :ink =>
-        before.left + spacing.advance(shapes[i - 1], shape, letter_gap)
-      some(before) => before.right
+    var left = spans.last()?.right else 0.0
+    if kind == :ink and spans.last() is some(before) and before.kind == :ink {
+      snug = before.left + spacing.advance(shapes[i - 1], shape, letter_gap)
+      left = blend(snug, left, stiffness)
     }
 
-    spans.push(Span { kind, left, right: left + width })
+    spans.push(Span { kind, left, right: left + blend(width, robot.cell_width, stiffness) })
   }
 
   spans
 }
+
+fn blend(from: F64, to: F64, share: F64) -> F64 { from + (to - from) * share }
 
 fn kind_of(symbol: Str) -> Kind {
   if is_line_break(symbol) { :line_break } else if needs_ink(symbol) { :ink } else { :space }

@@ -4,6 +4,7 @@ import ./hand { Hand }
 import ./ink { Ink }
 import ./join { Link, connects_cleanly }
 import ./layout
+import ./manner { Manner }
 import ./script { Pick, is_from, lacks, may_follow }
 
 // The longest join, in a sample's units. It gets from the baseline to the top of a printed l.
@@ -26,7 +27,7 @@ pub type Note {
   // No letter loses a stroke or gains one.
   claim every letter in @letters { letter.ink.strokes.size == letter.pick.sample.strokes.size }
 
-pub fn compose(hand: Hand, typed: [Text], seed: Int) -> Note? {
+pub fn compose(hand: Hand, typed: [Text], manner: Manner, seed: Int) -> Note? {
   // Nothing is written while a sample is missing, and nothing else stops a note.
   claim (result is none) == typed.any(symbol => lacks(hand, symbol))
   claim if result is some(note) { spells(note.letters, hand, typed) }
@@ -36,11 +37,11 @@ pub fn compose(hand: Hand, typed: [Text], seed: Int) -> Note? {
     }
   }
 
-  picks = try script.pick_samples(hand, typed, 1.0, seed)
-  placed = layout.lay_out(picks)
+  picks = try script.pick_samples(hand, typed, manner.variety, seed)
+  placed = layout.lay_out(picks, manner, seed)
   var letters = List<Letter>()
   for i, pick in picks {
-    link: Link = if i > 0 and may_join(picks[i - 1].symbol, pick.symbol) {
+    link: Link = if i > 0 and manner.joins_up() and may_join(picks[i - 1].symbol, pick.symbol) {
       join.link(placed.inks[i - 1], placed.inks[i], longest_join * placed.scale)
     } else {
       :lifted

@@ -1,11 +1,12 @@
 import ./edith { ediths_hand }
 import ./ink { to_vector }
 import ./layout { card_height, card_width }
+import ./manner { Humanity, best_behavior }
 import ./shape { Bounds }
 import ./symbols
 
-fn write(hand: Hand, message: Str, seed: Int = 1) -> Note {
-  compose(hand, symbols.split(message), seed) else panic("a sample is missing")
+fn write(hand: Hand, message: Str, humanity: Humanity = best_behavior, seed: Int = 1) -> Note {
+  compose(hand, symbols.split(message), Manner.at(humanity), seed) else panic("a sample is missing")
 }
 
 fn bounds(letter: Letter) -> Bounds { Bounds.of(letter.ink.strokes.map(it => it.map(to_vector))) }
@@ -22,7 +23,10 @@ fn baseline(letter: Letter, scale: F64) -> F64 {
 }
 
 // All of the ink is on the card, and each letter is to the right of the last or on a later row.
-fn expect_readable(note: Note) {
+// In slanted writing, "to the right" is judged along the slant, which carries a high mark forward.
+fn expect_readable(hand: Hand, message: Str, humanity: Humanity, seed: Int = 1) {
+  note = write(hand, message, humanity, seed)
+  steepest_slant = if humanity > best_behavior { 0.8 } else { 0.0 }
   inked = note.letters.filter(it => it.pick.sample.is_written())
   for i, letter in inked {
     box = bounds(letter)
@@ -31,7 +35,8 @@ fn expect_readable(note: Note) {
     if i == 0 { continue }
     before = bounds(inked[i - 1])
     drop = baseline(letter, note.scale) - baseline(inked[i - 1], note.scale)
-    is_farther_right = box.left + box.right > before.left + before.right
+    lean = steepest_slant * (box.top + box.bottom - before.top - before.bottom).abs()
+    is_farther_right = box.left + box.right + lean > before.left + before.right
     expect drop > 100.0 or (drop > -100.0 and is_farther_right)
   }
 }
@@ -40,13 +45,25 @@ test "only letters within a word are joined" {
   expect joined_up(write(ediths_hand, "in iLn i1n.")) == "i~n iL~n i1n."
 }
 
-test "a long word, many lines or no words at all still fit the card" {
-  expect_readable(write(ediths_hand, each("W".repeat(400), "j\n".repeat(200), "", " \n ")))
+test "a robot joins nothing, and keeps its columns straight" {
+  note = write(ediths_hand, "mini\nimmn", humanity: 0)
+  expect joined_up(note) == "mini\nimmn"
+  column = each(0..4)
+  (above, below) = (bounds(note.letters[column]), bounds(note.letters[column + 5]))
+  expect (above.left + above.right).is_near(below.left + below.right, 2.0)
 }
 
-test "any message reads in order, and stays on the card" (keys: List<u8>, seed: u8) {
+test "a long word, many lines or no words at all still fit the card" {
+  message = each("W".repeat(400), "j\n".repeat(200), "", " \n ")
+  expect_readable(ediths_hand, message, each(0, best_behavior, 100))
+}
+
+test "any message reads in order, and stays on the card" (
+  keys: List<u8>,
+  humanity: Humanity,
+  seed: u8,
+) {
   pieces = ["the", "Wj", "ff", "minimum", "Ty", ".", "'", "il", " ", " ", "\n", "goodbye, then"]
-  expect_readable(
-    write(ediths_hand, keys.map(key => pieces[Int(key) % pieces.size]).join(""), seed)
-  )
+  message = keys.map(key => pieces[Int(key) % pieces.size]).join("")
+  expect_readable(ediths_hand, message, humanity, seed)
 }

@@ -13,7 +13,7 @@ pub fn advance(left: Shape, right: Shape, gap: F64) -> F64 {
   (left_box, right_box) = (Bounds.of(left.strokes), Bounds.of(right.strokes))
 
   // However well they'd nest, each letter's middle stays to the right of the one before.
-  deepest_tuck = min((left_box.width() + right_box.width()) * 0.3, 70.0)
+  deepest_tuck = min(min(left_box.width(), right_box.width()) * 0.6, 70.0)
   var needed = left_box.width() - deepest_tuck
 
   outline = right_outline(left)

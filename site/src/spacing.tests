@@ -17,3 +17,7 @@ test "slanted stems nest, but stay in order" {
 test "marks at different heights stay in order too" {
   expect advance(line((0, -180), (10, -150)), line((0, 0), (10, 0)), 15.0) == 19.0
 }
+
+test "a wide letter doesn't slide under an apostrophe" {
+  expect advance(line((0, -180), (10, -150)), line((0, -50), (140, -50)), 15.0) == 19.0
+}
