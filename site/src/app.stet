@@ -1,5 +1,6 @@
 import ./card { Card }
 import ./desk
+import ./dial { Dial }
 
 view Page() {
   <main class="light">
@@ -10,6 +11,7 @@ view Page() {
     <div class="desk">
       <section class="controls" aria-label="What to write">
         <Message/>
+        <Dial/>
       </section>
       <section class="result" aria-label="Your card">
         <Card/>

@@ -25,3 +25,4 @@ pub live note = if @is_too_long {
 }
 
 pub fn set_message(text: Str) { @message = text }
+pub fn turn_dial(setting: Humanity) { @humanity = setting }
