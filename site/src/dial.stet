@@ -78,8 +78,8 @@ view Face() {
     </g>
     <text class="reading" y="8">"{desk.humanity}"</text>
     <text class="robotic" x="-108" y="26">"ROBOTIC"</text>
-    <text class="human" x="108" y="22">"hopelessly"</text>
-    <text class="human" x="112" y="37">"human"</text>
+    <text class="human" x="108" y="25">"hopelessly"</text>
+    <text class="human" x="112" y="39">"human"</text>
   </g>
 }
 

@@ -15,9 +15,22 @@ fn polyline(trail: [Point]) -> Text {
   if trail.size == 1 { "M{points} {points}" } else { "M{points}" }
 }
 
-// A nib spreads as it's pulled downward. These are the swellings, to be filled in over the line.
+// A nib spreads as it's pulled downward, and ink pools where it rests. These are the swellings, to
+// be filled in over the line.
 pub fn swell_path(trails: [Trail], nib: F64) -> Text {
-  trails.flat_map(downstrokes).map(run => "{polyline(swelling(run, nib))}Z").join(" ")
+  swellings = trails.flat_map(downstrokes).map(run => swelling(run, nib))
+  pools = trails.filter_map(trail => pool(trail, nib))
+  (swellings + pools).map(outline => "{polyline(outline)}Z").join(" ")
+}
+
+// Without this, a full stop would be no wider than a hairline.
+fn pool(trail: [Point], nib: F64) -> Trail? {
+  center = to_vector(try trail.first())
+  if trail.any(point => (to_vector(point) - center).length() > nib) { return none }
+  List.filled_by(12, i => {
+    angle = F64(i) * pi / 6.0
+    to_point(center + Vector { x: angle.cos(), y: angle.sin() } * nib)
+  })
 }
 
 fn downstrokes(trail: [Point]) -> List<Trail> {

@@ -7,3 +7,8 @@ test "a downstroke swells in the middle, and an upstroke doesn't" {
   expect swell_path([down], 100.0) == "M72,100 84,200 72,300 -72,300 -84,200 -72,100Z"
   expect swell_path([down.reversed()], 100.0) == ""
 }
+
+test "a dot pools to twice the nib's width" {
+  outline = swell_path([trail([(0, 0)])], 100.0)
+  expect outline.starts_with("M100,0 87,50 50,87 0,100 ") and outline.contains(" -100,0 ")
+}
