@@ -17,7 +17,7 @@
 
 html, body, main.light { background: var(--desk) }
 main { max-width: 78rem; margin: auto; padding: 1.25rem clamp(0.9rem, 3vw, 2rem) 4rem }
-h1, h2 { font-weight: 500; letter-spacing: -0.015em }
+h1, h2 { font-family: var(--font-heading); font-weight: 500; letter-spacing: -0.015em }
 
 .masthead { display: flex; flex-wrap: wrap; align-items: baseline; justify-content: space-between; gap: 0.25rem 2rem; margin-bottom: 1.25rem }
 .masthead h1 { font-size: clamp(2rem, 4vw, 2.75rem); line-height: 1.1 }
@@ -36,6 +36,14 @@ h1, h2 { font-weight: 500; letter-spacing: -0.015em }
 .note-card { position: relative }
 #note { display: block; width: 100%; border-radius: 4px; box-shadow: 0 1px 2px #0006, 0 12px 28px #0005 }
 .line { fill: none; stroke: currentColor; stroke-linecap: round; stroke-linejoin: round }
+
+/* These mark where the pen enters a letter, and where it leaves. */
+.entry { fill: none; stroke: #23a068 }
+.exit { fill: #e8862a }
+.legend { display: flex; flex-wrap: wrap; justify-content: center; gap: 0.25rem 1.25rem; font-size: 0.85rem }
+.legend span::before { content: ""; display: inline-block; width: 0.75em; height: 0.75em; margin-right: 0.45em; border-radius: 50% }
+.legend .enters::before { border: 2px solid #23a068 }
+.legend .leaves::before { background: #e8862a }
 
 .holdup { position: absolute; inset: 0; display: grid; place-items: center; pointer-events: none }
 .slip { display: grid; gap: 0.7rem; justify-items: center; max-width: min(30rem, 94%); padding: clamp(0.7rem, 3vw, 1.75rem); text-align: center; background: #fdeea6; box-shadow: 0 4px 12px #0003; rotate: -1.2deg; pointer-events: auto }

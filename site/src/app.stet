@@ -1,6 +1,9 @@
+import ./alphabet { Alphabet }
 import ./card { Card }
+import ./copybook
 import ./desk
 import ./dial { Dial }
+import ./lesson { LessonDialog }
 
 view Page() {
   <main class="light">
@@ -17,6 +20,10 @@ view Page() {
         <Card/>
       </section>
     </div>
+    <Alphabet/>
+    if copybook.lesson is some(lesson) {
+      <LessonDialog lesson={lesson} on.close={copybook.close()}/>
+    }
   </main>
 }
 

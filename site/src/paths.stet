@@ -2,12 +2,14 @@
 // joins were checked against, with no smoothing afterward.
 import math { pi }
 import ./crossing { Point, Trail }
-import ./curve { Vector }
+import ./curve { Curve, Vector }
 import ./ink { to_point, to_vector }
 
 pub fn nib_width(scale: F64) -> F64 { (7.5 * scale).round_to(1) }
 
 pub fn line_path(trails: [Trail]) -> Text { trails.map(polyline).join(" ") }
+
+pub fn curve_path(curves: [Curve]) -> Text { line_path(curves.map(it => it.map(to_point))) }
 
 // A lone point needs a line of no length, or its round cap isn't drawn.
 fn polyline(trail: [Point]) -> Text {

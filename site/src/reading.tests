@@ -1,4 +1,4 @@
-// These read the card back, for the page tests.
+// These write samples and read the card back, for the page tests.
 import test_tabs { BrowserTab, css }
 
 fn letter_at(place: Int) -> Text { "#note .letter:nth-of-type({place + 1})" }
@@ -20,3 +20,15 @@ pub fn points_of(tab: BrowserTab, place: Int, part: Str = "strokes") -> List<(In
     (x, y)
   })
 }
+
+// Writes one stroke with the mouse, in one of the lesson's boxes.
+pub fn draw(tab: BrowserTab, box: Int, places: [(Int, Int)]) {
+  for i, (x, y) in places {
+    tab.point_at(pad(box), F64(x), F64(y))
+    if i == 0 { tab.pointer_down() }
+  }
+
+  tab.pointer_up()
+}
+
+pub fn pad(box: Int) -> Text { css(".box:nth-child({box}) .pad") }

@@ -1,0 +1,73 @@
+// This shows every character of your hand, each as a tile that opens its sheet.
+import ./copybook
+import ./hand { Hand, Sample, boxes_per_sheet }
+import ./paths { curve_path }
+import ./shape { Bounds, Shape }
+import ./symbols
+
+pub table Group | title: Str         | characters: Str {
+  small         | "Small letters"    | "abcdefghijklmnopqrstuvwxyz"
+  capital       | "Capitals"         | "ABCDEFGHIJKLMNOPQRSTUVWXYZ"
+  other         | "Digits and signs" | "0123456789.,!?'-:&()"
+}
+
+// The last group also has whatever else you've been asked to write.
+pub fn Group.members(self, hand: Hand) -> List<Text> {
+  usual = symbols.split(@characters)
+  if self != :other { return usual }
+  usual + hand.sheets.keys().filter(symbol => hand.knows(symbol) and not is_usual(symbol))
+}
+
+fn is_usual(symbol: Str) -> Bool { Group.all.any(group => group.characters.contains(symbol)) }
+
+pub view Alphabet() {
+  <section class="alphabet" aria-label="Your alphabet">
+    <header>
+      <hgroup>
+        <h2>"Your alphabet"</h2>
+        <p>
+          "Pick a tile, and write it with a finger, a stylus or a mouse. It stays in this browser."
+        </p>
+      </hgroup>
+    </header>
+    for group in Group.all { <Tiles group={group}/> }
+  </section>
+}
+
+view Tiles(group: Group) {
+  live members = group.members(copybook.own)
+  live known = @members.count(symbol => copybook.own.knows(symbol))
+
+  <h3 class="caption">"{group.title} · {@known} of {@members.size}"</h3>
+  <div class="tiles">
+    for i, symbol in @members key symbol {
+      <Tile
+        symbol={symbol}
+        samples={copybook.own.samples(symbol)}
+        on.open={copybook.open(@members, i)}
+      />
+    }
+  </div>
+}
+
+view Tile(symbol: Str, samples: [Sample], on.open) {
+  <button
+    class="plain tile"
+    class.written={not samples.is_empty()}
+    aria-label="{symbol}: {samples.size.with_noun("sample", "samples")}"
+    on.click={on.open()}
+  >
+    if samples.first() is some(sample) {
+      strokes = Shape.of(sample).strokes
+      box = Bounds.of(strokes)
+      <svg viewBox="{(box.left + box.right) / 2.0 - 140.0} -225 280 335" aria-hidden="true">
+        <path class="line" d={curve_path(strokes)}/>
+      </svg>
+    } else {
+      <span class="unwritten">{symbol}</span>
+    }
+    <span class="pips">
+      for box in 0..boxes_per_sheet { <i class.filled={box < samples.size}></i> }
+    </span>
+  </button>
+}

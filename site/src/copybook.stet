@@ -1,0 +1,49 @@
+// The copybook holds your own hand, and the lesson in which you're adding to it. Every stroke is
+// saved as the pen lifts, so there's never anything left to confirm.
+import storage
+import extra/undo
+import ./hand { BoxIndex, Hand, Sample, Sheet, Stroke }
+
+// Some characters to write, and the one that's open.
+pub data Lesson { symbols: List<Text>, at: Int } where 0 <= at < symbols.size
+
+pub fn Lesson.symbol(self) -> Str { @symbols[@at] }
+pub fn Lesson.is_at_end(self) -> Bool { @at == @symbols.size - 1 }
+
+live saved = storage.slot("hand", Hand(), area: :unsent, on.outside_change: @history.clear())
+pub live own = @saved.value
+
+pub var lesson: Lesson? = none
+
+// These are earlier versions of the open sheet only, so Undo never changes what can't be seen.
+var history = undo.History<Sheet>.new()
+pub live can_undo = @history.can_undo()
+
+pub fn open(symbols: [Text], at: Int = 0) {
+  if not (0 <= at < symbols.size) { return }
+  @lesson = Lesson { symbols, at }
+  @history.clear()
+}
+
+pub fn close() { @lesson = none }
+
+pub fn add_stroke(symbol: Str, box: BoxIndex, stroke: Stroke) {
+  var sheet = @own.sheet(symbol)
+  @history.record(sheet)
+  sheet.boxes[box].strokes.push(stroke)
+  save(symbol, sheet)
+}
+
+pub fn clear(symbol: Str, box: BoxIndex) {
+  var sheet = @own.sheet(symbol)
+  @history.record(sheet)
+  sheet.boxes[box] = Sample {}
+  save(symbol, sheet)
+}
+
+pub fn take_back(symbol: Str) {
+  var sheet = @own.sheet(symbol)
+  if @history.undo(edit sheet) { save(symbol, sheet) }
+}
+
+fn save(symbol: Str, sheet: Sheet) { @saved.change(it => it.sheets[symbol] = sheet) }

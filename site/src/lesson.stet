@@ -1,0 +1,85 @@
+// This is the dialog in which samples are written, a character at a time.
+import icons { Icon }
+import unicode
+import widgets/dialog
+import ./copybook { Lesson }
+import ./hand { BoxIndex, boxes_per_sheet }
+import ./pad { Pad }
+
+pub view LessonDialog(lesson: Lesson, on.close) {
+  <dialog.AlertDialog
+    class="lesson light"
+    role="dialog"
+    aria-label="Write your samples"
+    on.close={on.close()}
+  >
+    <header>
+      <h2>"Write {introduction(lesson.symbol())}" <b>{lesson.symbol()}</b></h2>
+      <span class="place">"{lesson.at + 1} of {lesson.symbols.size}"</span>
+      <button class="ghost icon" aria-label="Close" on.click={on.close()}>
+        <Icon name={icons.x}/>
+      </button>
+    </header>
+    <p class="muted">
+      "Sit it on the red line, with small letters filling the blue band. "
+      "One sample will do, but two or three look more like you."
+    </p>
+    <div class="boxes" key={lesson.symbol()}>
+      for box in 0..boxes_per_sheet { <SampleBox symbol={lesson.symbol()} box={box}/> }
+      <p class="legend">
+        <span class="enters">"Pen enters"</span><span class="leaves">"Pen leaves"</span>
+      </p>
+    </div>
+    <Steps lesson={lesson} on.finish={on.close()}/>
+  </dialog.AlertDialog>
+}
+
+// In print, a small l, a capital I and the digit 1 can be hard to tell apart.
+fn introduction(symbol: Str) -> Text {
+  characters = symbol.char_list()
+  if characters.any(unicode.is_upper) { return "a capital " }
+  if characters.any(unicode.is_lower) { return "a small " }
+  if characters.any(unicode.is_digit) { "the digit " } else { "the sign " }
+}
+
+view SampleBox(symbol: Str, box: BoxIndex) {
+  live sample = copybook.own.sheet(symbol).boxes[box]
+
+  <div class="box">
+    <Pad
+      sample={@sample}
+      label="Sample {box + 1}"
+      on.stroke={copybook.add_stroke(symbol, box, value)}
+    />
+    <button
+      class="ghost small"
+      aria-label="Clear sample {box + 1}"
+      disabled={not @sample.is_written()}
+      on.click={copybook.clear(symbol, box)}
+    >
+      <Icon name={icons.eraser}/>"Clear"
+    </button>
+  </div>
+}
+
+view Steps(lesson: Lesson, on.finish) {
+  fn go_on() {
+    if lesson.is_at_end() { on.finish() } else { copybook.open(lesson.symbols, lesson.at + 1) }
+  }
+
+  <footer>
+    <button
+      class="ghost undo"
+      disabled={not copybook.can_undo}
+      on.click={copybook.take_back(lesson.symbol())}
+    >
+      <Icon name={icons.undo_2}/>"Undo"
+    </button>
+    <button disabled={lesson.at == 0} on.click={copybook.open(lesson.symbols, lesson.at - 1)}>
+      "Back"
+    </button>
+    <button class="primary" autofocus on.click={go_on()}>
+      if lesson.is_at_end() { "Done" } else { "Next" }
+    </button>
+  </footer>
+}

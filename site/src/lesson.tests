@@ -1,0 +1,74 @@
+import test_tabs { BrowserTab, css, open_tab }
+import ./reading { draw, pad }
+
+with test_tabs
+
+fn open_sheet(symbol: Str) -> BrowserTab {
+  tab = open_tab("/")
+  tab.click("{symbol}: 0 samples")
+  tab
+}
+
+fn ink_in(tab: BrowserTab, box: Int) -> Text {
+  tab.attribute(css(".box:nth-child({box}) .dry"), "d") else ""
+}
+
+fn marker(tab: BrowserTab, name: Str) -> List<Text?> {
+  ["cx", "cy"].map(axis => tab.attribute(css(".pad .{name}"), axis))
+}
+
+test "a sample is drawn where it was written, and its entry and exit are marked" {
+  tab = open_sheet("i")
+  expect tab.texts(css("dialog h2")) == ["Write a small i"]
+  draw(tab, 2, [(150, -16), (150, 0)])
+  draw(tab, 2, [(150, -150)])
+  expect ink_in(tab, 2) == "M150,-16 150,-8 150,0 M150,-150 150,-150" and ink_in(tab, 1) == ""
+  expect marker(tab, "entry") == ["150", "-16"] and marker(tab, "exit") == ["150", "0"]
+}
+
+test "samples outlast Escape and a reload" {
+  tab = open_sheet("l")
+  draw(tab, 1, [(150, -200), (150, 0)])
+  draw(tab, 3, [(160, -200), (140, 0)])
+  tab.press("escape")
+  tab.reload()
+  expect tab.is_visible("l: 2 samples")
+  expect tab.texts(css("h3"))[0].lower_ascii() == "small letters · 1 of 26"
+}
+
+test "Undo takes back a stroke or a Clear, but nothing on another sheet" {
+  tab = open_sheet("a")
+  draw(tab, 1, [(100, 0)])
+  draw(tab, 1, [(200, 0)])
+  tab.click("Undo")
+  tab.click("Clear sample 1")
+  expect ink_in(tab, 1) == ""
+  tab.click("Undo")
+  expect ink_in(tab, 1) == "M100,0 100,0"
+  tab.click("Next")
+  expect tab.is_visible("2 of 26") and ink_in(tab, 1) == "" and tab.is_disabled("Undo")
+  tab.click("Back")
+  expect ink_in(tab, 1) == "M100,0 100,0"
+}
+
+test "an interrupted stroke is dropped, and a second finger leaves no mark" {
+  tab = open_sheet("a")
+  tab.finger_down(pad(1), 100.0, -100.0)
+  tab.finger_move(pad(1), 200.0, 0.0)
+  tab.cancel_touch()
+  expect ink_in(tab, 1) == "" and tab.count(css(".wet")) == 0
+  tab.finger_down(pad(1), 100.0, 0.0)
+  tab.finger_down(pad(1), 300.0, 50.0, finger: 2)
+  tab.finger_move(pad(1), 250.0, 50.0, finger: 2)
+  tab.finger_up(finger: 2)
+  tab.finger_up()
+  expect ink_in(tab, 1) == "M100,0 100,0"
+}
+
+test "two tabs can write on one sheet, and Undo doesn't erase the other's work" {
+  (first, second) = (open_sheet("a"), open_sheet("a"))
+  draw(first, 1, [(100, 0)])
+  draw(second, 2, [(200, 0)])
+  expect ink_in(first, 1) == "M100,0 100,0" and ink_in(first, 2) == "M200,0 200,0"
+  expect first.is_disabled("Undo")
+}

@@ -1,0 +1,62 @@
+// A pad is one box with guidelines, in which to write a sample.
+import ./hand {
+  Sample, Spot, Stroke, ascender_line, box_bottom, box_top, box_width, descender_line, waist_line,
+}
+import ./paths { curve_path }
+import ./shape { Shape, smoothed }
+import ./tracing { Tracing, spot_at }
+
+pub view Pad(sample: Sample, label: Str, on.stroke: Stroke) {
+  var tracing: Tracing? = none
+
+  fn press(event: PointerEvent) {
+    // A second finger is ignored, but a stylus takes over from a resting palm.
+    if event.button != 0 or (@tracing is not none and event.touch) { return }
+    @tracing = Tracing { pointer: event.id, spots: [spot_under(event)] }
+  }
+
+  fn drag(event: PointerEvent) {
+    if edit @tracing is some(held) and held.pointer == event.id { held.move_to(spot_under(event)) }
+  }
+
+  fn lift(event: PointerEvent) {
+    held = @tracing else return
+    if held.pointer != event.id { return }
+    stroke = held.lift_at(spot_under(event))
+    @tracing = none
+    on.stroke(stroke)
+  }
+
+  <svg
+    class="pad"
+    viewBox="0 {box_top} {box_width} {box_bottom - box_top}"
+    role="img"
+    aria-label={label}
+    on.pointerdown={press(event)}
+    on.pointermove={drag(event)}
+    on.pointerup={lift(event)}
+    on.pointercancel={if @tracing?.pointer == event.id { @tracing = none }}
+  >
+    <Guidelines/>
+    <Followed letter={Shape.of(sample)}/>
+    if @tracing is some(held) {
+      <path class="line wet" d={curve_path([smoothed(held.spots)])}/>
+    }
+  </svg>
+}
+
+fn spot_under(event: PointerEvent) -> Spot { spot_at(event.x, event.y, event.width) }
+
+view Guidelines() {
+  <rect class="band" y={waist_line} width={box_width} height={-waist_line}/>
+  <path class="guide" d="M0,{ascender_line} H{box_width} M0,{descender_line} H{box_width}"/>
+  <path class="guide waist" d="M0,{waist_line} H{box_width}"/>
+  <path class="guide baseline" d="M0,0 H{box_width}"/>
+}
+
+// A sample, with the places where its pen was found to enter and leave.
+view Followed(letter: Shape) {
+  <path class="line dry" d={curve_path(letter.strokes)}/>
+  if letter.entry_point() is some(at) { <circle class="entry" cx={at.x} cy={at.y} r="13"/> }
+  if letter.exit_point() is some(at) { <circle class="exit" cx={at.x} cy={at.y} r="8"/> }
+}
