@@ -31,6 +31,10 @@ h1, h2 { font-family: var(--font-heading); font-weight: 500; letter-spacing: -0.
 .message { display: grid; grid-template-columns: 1fr auto; gap: 0.35rem; align-items: baseline }
 .message textarea { grid-column: 1 / -1; field-sizing: fixed; height: 8.5rem; background: var(--paper); font: 0.875rem/1.45 ui-monospace, Menlo, Consolas, "Liberation Mono", monospace }
 
+.whose { display: grid; gap: 0.45rem }
+.whose .segmented { display: grid; grid-template-columns: 1fr 1fr; width: 100%; background: #ddd1ba }
+.whose > button { width: 100% }
+
 /* The card lies on a blotter. */
 .result { display: grid; gap: 1rem; padding: clamp(0.7rem, 2.4vw, 1.9rem); border-radius: 14px; background: radial-gradient(circle at 30% 0, #35574f, var(--blotter) 70%); box-shadow: inset 0 0 0 1px #0003, 0 2px 6px #0002 }
 .note-card { position: relative }
@@ -44,10 +48,6 @@ h1, h2 { font-family: var(--font-heading); font-weight: 500; letter-spacing: -0.
 .legend span::before { content: ""; display: inline-block; width: 0.75em; height: 0.75em; margin-right: 0.45em; border-radius: 50% }
 .legend .enters::before { border: 2px solid #23a068 }
 .legend .leaves::before { background: #e8862a }
-
-.holdup { position: absolute; inset: 0; display: grid; place-items: center; pointer-events: none }
-.slip { display: grid; gap: 0.7rem; justify-items: center; max-width: min(30rem, 94%); padding: clamp(0.7rem, 3vw, 1.75rem); text-align: center; background: #fdeea6; box-shadow: 0 4px 12px #0003; rotate: -1.2deg; pointer-events: auto }
-.slip h2 { font-size: clamp(1.15rem, 3vw, 1.6rem) }
 
 @media (max-width: 56rem) {
   .desk { grid-template-columns: minmax(0, 1fr); gap: 1.25rem }

@@ -1,5 +1,6 @@
 // This shows every character of your hand, each as a tile that opens its sheet.
 import ./copybook
+import ./desk
 import ./hand { Hand, Sample, boxes_per_sheet }
 import ./paths { curve_path }
 import ./shape { Bounds, Shape }
@@ -29,9 +30,19 @@ pub view Alphabet() {
           "Pick a tile, and write it with a finger, a stylus or a mouse. It stays in this browser."
         </p>
       </hgroup>
+      <div class="row">
+        if desk.writer == :edith and not copybook.own.is_empty() {
+          <button class="primary" on.click={try_it_out()}>"Write the note in my hand"</button>
+        }
+      </div>
     </header>
     for group in Group.all { <Tiles group={group}/> }
   </section>
+}
+
+fn try_it_out() {
+  desk.choose_writer(:me)
+  Window.scroll_into_view("note")
 }
 
 view Tiles(group: Group) {

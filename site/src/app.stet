@@ -1,4 +1,5 @@
-import ./alphabet { Alphabet }
+import icons { Icon }
+import ./alphabet { Alphabet, Group }
 import ./card { Card }
 import ./copybook
 import ./desk
@@ -15,6 +16,7 @@ view Page() {
       <section class="controls" aria-label="What to write">
         <Message/>
         <Dial/>
+        <WhoseHand/>
       </section>
       <section class="result" aria-label="Your card">
         <Card/>
@@ -33,4 +35,26 @@ view Message() {
     <small class.danger={desk.is_too_long}>"{desk.typed.size} / {desk.most_characters}"</small>
     <textarea id="message" value={desk.message} on.input={desk.set_message(value)}></textarea>
   </div>
+}
+
+view WhoseHand() {
+  <div class="whose">
+    <span class="caption">"Whose hand"</span>
+    <div class="segmented" role="group" aria-label="Whose hand">
+      <button aria-pressed={desk.writer == :edith} on.click={desk.choose_writer(:edith)}>
+        "Borrow Edith’s"
+      </button>
+      <button aria-pressed={desk.writer == :me} on.click={desk.choose_writer(:me)}>"My own"</button>
+    </div>
+    <button class="primary" on.click={write_alphabet()}>
+      <Icon name={icons.pen_line}/>"Write my alphabet"
+    </button>
+  </div>
+}
+
+// This picks up at the first small letter that has no sample.
+fn write_alphabet() {
+  letters = Group.small.members(copybook.own)
+  desk.choose_writer(:me)
+  copybook.open(letters, letters.find_where(letter => not copybook.own.knows(letter)) else 0)
 }

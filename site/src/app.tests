@@ -33,3 +33,20 @@ test "a message that's too long is refused, and not cut short" {
   expect tab.is_visible("Take out 1 character, and it will fit.")
   expect written(tab) == ""
 }
+
+test "a reload brings back the same note" {
+  tab = open_tab("/")
+  tab.type("Your message", "again")
+  tab.type("How human", "90")
+  before = points_of(tab, 4)
+  tab.reload()
+  expect tab.value("Your message") == "again" and points_of(tab, 4) == before
+}
+
+test "a note can still be written when storage is full" {
+  tab = open_tab("/")
+  tab.set_storage_full(true)
+  tab.type("Your message", "full")
+  tab.type("How human", "90")
+  expect written(tab) == "full"
+}

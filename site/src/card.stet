@@ -1,5 +1,6 @@
 // This draws the card, with the note on it or else the reason that there isn't one.
 import ./desk
+import ./holdup { Holdup }
 import ./layout { card_height, card_width }
 import ./note { Letter }
 import ./paths { line_path, nib_width, swell_path }
@@ -31,21 +32,4 @@ view WrittenLetter(letter: Letter, nib: F64) {
     <path class="line strokes" d={line_path(letter.ink.strokes)}/>
     <path fill="currentColor" d={swell_path(letter.ink.strokes, nib)}/>
   </g>
-}
-
-view Holdup() {
-  <div class="holdup" role="status">
-    if desk.is_too_long {
-      extra = desk.typed.size - desk.most_characters
-      <div class="slip">
-        <h2>"That’s a letter, not a card."</h2>
-        <p>"Take out {extra.with_noun("character", "characters")}, and it will fit."</p>
-      </div>
-    } else if desk.message.is_blank() {
-      <div class="slip">
-        <h2>"Lost for words? How human."</h2>
-        <p>"Type a message, and it will be written here."</p>
-      </div>
-    }
-  </div>
 }

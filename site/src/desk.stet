@@ -1,7 +1,11 @@
 // The desk holds the message that's being written, and the note that it becomes.
-import ./edith { ediths_hand }
+import json { Json }
+import storage
+import ./copybook
+import ./edith
 import ./manner { Humanity, Manner }
 import ./note { compose }
+import ./script
 import ./symbols
 
 const first_message = """
@@ -12,17 +16,33 @@ const first_message = """
 
 pub const most_characters = 400
 
-pub var message: Text = first_message
-pub var humanity: Humanity = 55
+pub type Writer = edith | me
+
+// What's on the desk, which is still there after a reload.
+data Draft { message: Text, humanity: Humanity, writer: Writer, seed: Int }
+Draft is Json
+
+live draft =
+  storage.slot("draft", Draft { message: first_message, humanity: 62, writer: :edith, seed: 1 })
+
+pub live message = @draft.value.message
+pub live humanity = @draft.value.humanity
+pub live writer = @draft.value.writer
+live seed = @draft.value.seed
+
+live writing_hand = if @writer == :me { copybook.own } else { edith.borrow(copybook.own) }
 
 pub live typed = symbols.split(@message)
+pub live is_blank = not @typed.any(symbol => symbols.needs_ink(symbol))
 pub live is_too_long = @typed.size > most_characters
+pub live missing = script.missing(@writing_hand, @typed)
 
-pub live note = if @is_too_long {
+pub live note = if @is_blank or @is_too_long {
   none
 } else {
-  compose(ediths_hand, @typed, Manner.at(@humanity), 1)
+  compose(@writing_hand, @typed, Manner.at(@humanity), @seed)
 }
 
-pub fn set_message(text: Str) { @message = text }
-pub fn turn_dial(setting: Humanity) { @humanity = setting }
+pub fn set_message(text: Str) { @draft.change(it => it.message = text) }
+pub fn turn_dial(setting: Humanity) { @draft.change(it => it.humanity = setting) }
+pub fn choose_writer(choice: Writer) { @draft.change(it => it.writer = choice) }

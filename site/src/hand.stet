@@ -49,6 +49,8 @@ pub fn Hand.samples(self, symbol: Str) -> List<Sample> {
 
 pub fn Hand.knows(self, symbol: Str) -> Bool { not @samples(symbol).is_empty() }
 
+pub fn Hand.is_empty(self) -> Bool { not @sheets.any((symbol, _) => @knows(symbol)) }
+
 // Puts a sample in the first empty box. Returns false if there's no room, or it's there already.
 pub fn Hand.add(edit self, symbol: Str, sample: Sample) -> Bool {
   var sheet = @sheet(symbol)

@@ -1,0 +1,66 @@
+import test_tabs { BrowserTab, css, open_tab }
+import ./reading { draw, points_of, written }
+
+with test_tabs
+
+// Whether a letter on the card ends higher than it starts.
+fn rises(tab: BrowserTab, place: Int) -> Bool {
+  points = points_of(tab, place)
+  points[points.size - 1].1 < points[0].1
+}
+
+test "missing samples are asked for, and nothing is written until the last is given" {
+  tab = open_tab("/")
+  tab.type("Your message", "ill i")
+  tab.click("My own")
+  expect tab.texts(css(".wanted li")) == ["i", "l"] and written(tab) == ""
+
+  // The i is skipped.
+  tab.click("Write 2 characters")
+  tab.click("Next")
+  draw(tab, 1, [(150, -200), (150, 0)])
+  tab.click("Done")
+  expect tab.texts(css(".wanted li")) == ["i"] and written(tab) == ""
+
+  tab.click("Write 1 character")
+  draw(tab, 3, [(150, -100), (150, 0)])
+  tab.click("Done")
+  expect written(tab) == "ill i" and tab.count(css(".slip")) == 0
+}
+
+test "a doubled letter shows both of your samples, wherever the dial is" {
+  tab = open_tab("/")
+  tab.type("Your message", "lll")
+  tab.click("l: 0 samples")
+  draw(tab, 1, [(150, -200), (150, 0)])
+  draw(tab, 3, [(150, 0), (160, -200)])
+  tab.click("Close")
+  tab.click("Write the note in my hand")
+  for setting in ["0", "30", "100"] {
+    tab.type("How human", setting)
+    expect rises(tab, 0) != rises(tab, 1) and rises(tab, 1) != rises(tab, 2)
+  }
+}
+
+test "what Edith never wrote is asked of you, and asked again if you clear it" {
+  tab = open_tab("/")
+  tab.type("Your message", "café")
+  tab.click("Write 1 character")
+  draw(tab, 1, [(150, -100), (150, 0)])
+  tab.click("Done")
+  expect written(tab) == "café"
+  tab.click("é: 1 sample")
+  tab.click("Clear sample 1")
+  tab.click("Close")
+  expect tab.texts(css(".wanted li")) == ["é"] and written(tab) == ""
+}
+
+test "the alphabet picks up where it was left" {
+  tab = open_tab("/")
+  tab.click("Write my alphabet")
+  draw(tab, 1, [(150, -100), (150, 0)])
+  tab.click("Close")
+  expect tab.attribute("My own", "aria-pressed") == "true"
+  tab.click("Write my alphabet")
+  expect tab.texts(css("dialog h2")) == ["Write a small b"]
+}
