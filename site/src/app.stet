@@ -5,6 +5,7 @@ import ./copybook
 import ./desk
 import ./dial { Dial }
 import ./lesson { LessonDialog }
+import ./tools { Tools }
 
 view Page() {
   <main class="light">
@@ -20,6 +21,7 @@ view Page() {
       </section>
       <section class="result" aria-label="Your card">
         <Card/>
+        <Tools/>
       </section>
     </div>
     <Alphabet/>

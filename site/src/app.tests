@@ -1,5 +1,5 @@
 import test_tabs { css, open_tab }
-import ./reading { points_of, written }
+import ./reading { finish, points_of, written }
 
 with test_tabs
 
@@ -28,6 +28,7 @@ test "a message that's too long is refused, and not cut short" {
   tab = open_tab("/")
   tab.type("Your message", "")
   tab.paste("Your message", "word ".repeat(80))
+  finish(tab)
   expect tab.count(css("#note .letter")) == 400
   tab.paste("Your message", "s")
   expect tab.is_visible("Take out 1 character, and it will fit.")

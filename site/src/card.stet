@@ -4,6 +4,7 @@ import ./holdup { Holdup }
 import ./layout { card_height, card_width }
 import ./note { Letter }
 import ./paths { line_path, nib_width, swell_path }
+import ./pen { FountainPen }
 
 pub view Card() {
   <div class="note-card">
@@ -16,14 +17,24 @@ pub view Card() {
       <rect width="100%" height="100%" fill="#fdf8ec"/>
       if desk.note is some(note) {
         <g color="#1f2f5c" stroke-width={nib_width(note.scale)}>
-          for i, letter in note.letters key i {
+          for i, letter in note.letters[..pen.done] key i {
             <WrittenLetter letter={letter} nib={nib_width(note.scale)}/>
           }
+          <WetInk nib={nib_width(note.scale)}/>
         </g>
       }
     </svg>
     <Holdup/>
   </div>
+}
+
+// Only this changes at every frame.
+view WetInk(nib: F64) {
+  if pen.glimpse is some(glimpse) {
+    <path class="line" d={line_path(glimpse.trails)}/>
+    <path fill="currentColor" d={swell_path(glimpse.trails, nib)}/>
+    <FountainPen at={glimpse}/>
+  }
 }
 
 view WrittenLetter(letter: Letter, nib: F64) {

@@ -28,7 +28,7 @@ live draft =
 pub live message = @draft.value.message
 pub live humanity = @draft.value.humanity
 pub live writer = @draft.value.writer
-live seed = @draft.value.seed
+pub live seed = @draft.value.seed
 
 live writing_hand = if @writer == :me { copybook.own } else { edith.borrow(copybook.own) }
 
@@ -46,3 +46,6 @@ pub live note = if @is_blank or @is_too_long {
 pub fn set_message(text: Str) { @draft.change(it => it.message = text) }
 pub fn turn_dial(setting: Humanity) { @draft.change(it => it.humanity = setting) }
 pub fn choose_writer(choice: Writer) { @draft.change(it => it.writer = choice) }
+
+// No two sittings come out the same.
+pub fn write_again() { @draft.change(it => it.seed += 1) }

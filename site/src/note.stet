@@ -1,5 +1,6 @@
 // A note is a message in ink. This is where the page's rules come together.
 import unicode
+import ./crossing { Trail }
 import ./hand { Hand }
 import ./ink { Ink }
 import ./join { Link, connects_cleanly }
@@ -12,6 +13,11 @@ const longest_join = 230.0
 
 // `link` is how the pen came here from the letter before. A blank is a letter with no strokes.
 pub data Letter { pick: Pick, ink: Ink, link: Link }
+
+// All of a letter's ink, in the order that it's written.
+pub fn Letter.trails(self) -> List<Trail> {
+  if @link is :joined(line) { [line] + @ink.strokes } else { @ink.strokes }
+}
 
 pub type Note {
   pub readonly letters: List<Letter>,

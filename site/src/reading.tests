@@ -3,14 +3,24 @@ import test_tabs { BrowserTab, css }
 
 fn letter_at(place: Int) -> Text { "#note .letter:nth-of-type({place + 1})" }
 
-// The characters that are on the card.
+pub fn finish(tab: BrowserTab) {
+  if tab.is_enabled("Skip to the end") { tab.click("Skip to the end") }
+}
+
+// The characters that end up on the card.
 pub fn written(tab: BrowserTab) -> Text {
+  finish(tab)
+  written_so_far(tab)
+}
+
+pub fn written_so_far(tab: BrowserTab) -> Text {
   count = tab.count(css("#note .letter"))
   List.filled_by(count, i => tab.attribute(css(letter_at(i)), "data-symbol") else "?").join("")
 }
 
 // The path data of a letter's "strokes" or its "join".
 pub fn path_of(tab: BrowserTab, place: Int, part: Str = "strokes") -> Text {
+  finish(tab)
   tab.attribute(css("{letter_at(place)} .{part}"), "d") else panic("the path has no data")
 }
 
