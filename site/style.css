@@ -20,7 +20,7 @@ main { overflow-x: clip; max-width: 78rem; margin: auto; padding: 1.25rem clamp(
 h1, h2 { font-family: var(--font-heading); font-weight: 500; letter-spacing: -0.015em }
 
 .masthead { display: flex; flex-wrap: wrap; align-items: baseline; justify-content: space-between; gap: 0.25rem 2rem; margin-bottom: 1.25rem }
-.masthead h1 { font-size: clamp(2rem, 4vw, 2.75rem); line-height: 1.1 }
+.masthead h1 { margin: 0; font-size: clamp(2rem, 4vw, 2.75rem); line-height: 1.1 }
 .masthead em { color: var(--red) }
 .masthead p { font: italic 1.15rem var(--font-heading); color: var(--pencil) }
 
@@ -36,9 +36,10 @@ h1, h2 { font-family: var(--font-heading); font-weight: 500; letter-spacing: -0.
 .whose > button { width: 100% }
 
 /* The card lies on a blotter. */
-.result { display: grid; gap: 1rem; padding: clamp(0.7rem, 2.4vw, 1.9rem); border-radius: 14px; background: radial-gradient(circle at 30% 0, #35574f, var(--blotter) 70%); box-shadow: inset 0 0 0 1px #0003, 0 2px 6px #0002 }
+.result { display: grid; gap: 0.9rem; padding: 0.9rem clamp(0.7rem, 2.4vw, 1.5rem); border-radius: 14px; background: radial-gradient(circle at 30% 0, #35574f, var(--blotter) 70%); box-shadow: inset 0 0 0 1px #0003, 0 2px 6px #0002 }
 .note-card { position: relative }
-#note { display: block; overflow: visible; pointer-events: none; width: 100%; border-radius: 4px; box-shadow: 0 1px 2px #0006, 0 12px 28px #0005 }
+#note { display: block; overflow: visible; pointer-events: none; width: 100%; box-shadow: 0 1px 2px #0006, 0 12px 28px #0005 }
+.see-through { background: repeating-conic-gradient(#fff 0 25%, #ececec 0 50%) 0 0 / 16px 16px }
 .line { fill: none; stroke: currentColor; stroke-linecap: round; stroke-linejoin: round }
 
 /* These mark where the pen enters a letter, and where it leaves. */

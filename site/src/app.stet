@@ -5,7 +5,7 @@ import ./copybook
 import ./desk
 import ./dial { Dial }
 import ./lesson { LessonDialog }
-import ./tools { Tools }
+import ./tools { SavingTools, WritingTools }
 
 view Page() {
   <main class="light">
@@ -20,8 +20,9 @@ view Page() {
         <WhoseHand/>
       </section>
       <section class="result" aria-label="Your card">
+        <WritingTools/>
         <Card/>
-        <Tools/>
+        <SavingTools/>
       </section>
     </div>
     <Alphabet/>

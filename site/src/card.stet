@@ -10,13 +10,14 @@ pub view Card() {
   <div class="note-card">
     <svg
       id="note"
+      class="see-through"
       viewBox="0 0 {card_width} {card_height}"
       role="img"
       aria-label="The handwritten note"
     >
-      <rect width="100%" height="100%" fill="#fdf8ec"/>
+      <rect width="100%" height="100%" fill={desk.stationery.paper}/>
       if desk.note is some(note) {
-        <g color="#1f2f5c" stroke-width={nib_width(note.scale)}>
+        <g color={desk.stationery.ink} stroke-width={nib_width(note.scale)}>
           for i, letter in note.letters[..pen.done] key i {
             <WrittenLetter letter={letter} nib={nib_width(note.scale)}/>
           }

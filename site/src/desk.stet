@@ -6,6 +6,7 @@ import ./edith
 import ./manner { Humanity, Manner }
 import ./note { compose }
 import ./script
+import ./stationery { Stationery }
 import ./symbols
 
 const first_message = """
@@ -19,7 +20,14 @@ pub const most_characters = 400
 pub type Writer = edith | me
 
 // What's on the desk, which is still there after a reload.
-data Draft { message: Text, humanity: Humanity, writer: Writer, seed: Int }
+data Draft {
+  message: Text,
+  humanity: Humanity,
+  writer: Writer,
+  seed: Int,
+  stationery: Stationery = :cream,
+}
+
 Draft is Json
 
 live draft =
@@ -29,6 +37,7 @@ pub live message = @draft.value.message
 pub live humanity = @draft.value.humanity
 pub live writer = @draft.value.writer
 pub live seed = @draft.value.seed
+pub live stationery = @draft.value.stationery
 
 live writing_hand = if @writer == :me { copybook.own } else { edith.borrow(copybook.own) }
 
@@ -46,6 +55,7 @@ pub live note = if @is_blank or @is_too_long {
 pub fn set_message(text: Str) { @draft.change(it => it.message = text) }
 pub fn turn_dial(setting: Humanity) { @draft.change(it => it.humanity = setting) }
 pub fn choose_writer(choice: Writer) { @draft.change(it => it.writer = choice) }
+pub fn choose_stationery(choice: Stationery) { @draft.change(it => it.stationery = choice) }
 
 // No two sittings come out the same.
 pub fn write_again() { @draft.change(it => it.seed += 1) }

@@ -26,7 +26,7 @@ task write {
 
   var last_frame = await Window.next_frame()
   loop {
-    if Window.matches_media("(prefers-reduced-motion: reduce)") { finish() }
+    if Window.matches_media("(prefers-reduced-motion: reduce)") { return finish() }
     now = await Window.next_frame()
 
     // A hidden tab gets no frames, so the gap is limited.

@@ -3,3 +3,13 @@
 button { border-color: transparent; background: #ffffff1f; color: inherit }
 button:hover:enabled { background: #ffffff38 }
 .tools :focus-visible { outline: 2px solid var(--paper); outline-offset: 2px }
+
+.swatches, .saves { display: flex; gap: 0.5rem }
+.swatch { width: 1.9rem; height: 1.9rem; min-height: 0; padding: 0; border: 0; border-radius: 50% }
+.swatch svg { width: 100%; height: 100%; border-radius: 50%; stroke-width: 1.6 }
+.swatch[aria-pressed="true"] { box-shadow: 0 0 0 2px var(--blotter), 0 0 0 4px var(--paper) }
+.chosen { margin-left: 0.35rem; font: italic 1rem var(--font-heading) }
+
+.saves { margin-left: auto }
+.saves .main { background: #efcf85; color: #2b2212 }
+.saves .main:hover:enabled { background: #f8dfa4 }

@@ -1,9 +1,11 @@
-// These are the controls under the card.
+// These are the controls above and below the card.
 import icons { Icon }
 import ./desk
 import ./pen
+import ./saving
+import ./stationery { Stationery }
 
-pub view Tools() {
+pub view WritingTools() {
   <div class="tools">
     <button disabled={desk.note is none} on.click={desk.write_again()}>
       <Icon name={icons.rotate_ccw}/>"Write it again"
@@ -11,5 +13,32 @@ pub view Tools() {
     <button disabled={not pen.is_writing} on.click={pen.finish()}>
       <Icon name={icons.fast_forward}/>"Skip to the end"
     </button>
+  </div>
+}
+
+pub view SavingTools() {
+  <div class="tools">
+    <div class="swatches" role="group" aria-label="Stationery">
+      for choice in Stationery.all {
+        <button
+          class="swatch"
+          aria-label={choice.label}
+          aria-pressed={choice == desk.stationery}
+          on.click={desk.choose_stationery(choice)}
+        >
+          <svg class="see-through" viewBox="0 0 30 30" aria-hidden="true">
+            <rect width="30" height="30" fill={choice.paper}/>
+            <path class="line" color={choice.ink} d="M7,20 C20,17 19,5 14,9 S12,25 23,18"/>
+          </svg>
+        </button>
+      }
+    </div>
+    <span class="chosen">{desk.stationery.label}</span>
+    <div class="saves">
+      <button disabled={desk.note is none} on.click={saving.save_svg()}>"Save as SVG"</button>
+      <button class="main" disabled={desk.note is none} on.click={saving.save_png()}>
+        <Icon name={icons.download}/>"Save the card"
+      </button>
+    </div>
   </div>
 }

@@ -1,0 +1,41 @@
+// This saves the whole note as a file, however much of it the pen has got through.
+import browser
+import ./desk
+import ./layout { card_height, card_width }
+import ./stationery { Picture }
+
+// This is seven inches by five, at 300 dots to the inch.
+const png_width = 2100
+const png_height = png_width * card_height / card_width
+
+pub fn save_svg() {
+  picture = Picture.of(desk.note else return, desk.stationery)
+  Files.download(File([picture.svg()], "note.svg", type: "image/svg+xml"))
+}
+
+pub action save_png() {
+  skip if running
+
+  picture = Picture.of(desk.note else return, desk.stationery)
+  canvas = OffscreenCanvas(png_width, png_height)
+  paint(canvas.get_context("2d") else panic("a new canvas has no 2D context"), picture)
+  png = await canvas.convert_to_blob(type: "image/png")
+  Files.download(File([png], "note.png", type: "image/png"))
+}
+
+fn paint(brush: OffscreenCanvasRenderingContext2D, picture: Picture) {
+  if picture.stationery != :bare {
+    brush.fill_style = picture.stationery.paper
+    brush.fill_rect(0, 0, png_width, png_height)
+  }
+
+  scale = F64(png_width) / F64(card_width)
+  brush.scale(scale, scale)
+  brush.stroke_style = picture.stationery.ink
+  brush.fill_style = picture.stationery.ink
+  brush.line_width = picture.nib
+  brush.line_cap = :round
+  brush.line_join = :round
+  brush.stroke(Path2D(picture.lines))
+  brush.fill(Path2D(picture.swells))
+}
