@@ -66,7 +66,7 @@ spec fn spells(letters: [Letter], hand: Hand, typed: [Text]) -> Bool {
   }
 }
 
-// Nobody joins up digits or punctuation, or runs on into a capital.
+// Only small letters are joined. A line out of a capital can change it, as from a P to an R.
 fn may_join(left: Str, right: Str) -> Bool {
-  left.char_list().any(unicode.is_letter) and right.char_list().any(unicode.is_lower)
+  left.char_list().any(unicode.is_lower) and right.char_list().any(unicode.is_lower)
 }

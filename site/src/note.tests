@@ -41,8 +41,8 @@ fn expect_readable(hand: Hand, message: Str, humanity: Humanity, seed: Int = 1) 
   }
 }
 
-test "only letters within a word are joined" {
-  expect joined_up(write(ediths_hand, "in iLn i1n.")) == "i~n iL~n i1n."
+test "only small letters within a word are joined" {
+  expect joined_up(write(ediths_hand, "in iPl i1n.")) == "i~n iPl i1n."
 }
 
 test "a robot joins nothing, and keeps its columns straight" {
