@@ -45,10 +45,16 @@ h1, h2 { font-family: var(--font-heading); font-weight: 500; letter-spacing: -0.
 /* These mark where the pen enters a letter, and where it leaves. */
 .entry { fill: none; stroke: #23a068 }
 .exit { fill: #e8862a }
-.legend { display: flex; flex-wrap: wrap; justify-content: center; gap: 0.25rem 1.25rem; font-size: 0.85rem }
+.legend { margin: 0; display: flex; flex-wrap: wrap; justify-content: center; gap: 0.25rem 1.25rem; font-size: 0.85rem }
 .legend span::before { content: ""; display: inline-block; width: 0.75em; height: 0.75em; margin-right: 0.45em; border-radius: 50% }
 .legend .enters::before { border: 2px solid #23a068 }
 .legend .leaves::before { background: #e8862a }
+.legend .joined::before { background: #1e90ff }
+.legend .refused::before { background: #f0384f }
+
+.shows-joins .letter > path:not(.join) { opacity: 0.4 }
+.shows-joins .join { color: #1e90ff }
+.blocked { color: #f0384f }
 
 @media (max-width: 56rem) {
   .desk { grid-template-columns: minmax(0, 1fr); gap: 1.25rem }

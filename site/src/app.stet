@@ -5,7 +5,7 @@ import ./copybook
 import ./desk
 import ./dial { Dial }
 import ./lesson { LessonDialog }
-import ./tools { SavingTools, WritingTools }
+import ./tools { JoinsLegend, SavingTools, WritingTools }
 
 view Page() {
   <main class="light">
@@ -22,6 +22,7 @@ view Page() {
       <section class="result" aria-label="Your card">
         <WritingTools/>
         <Card/>
+        if desk.shows_joins and desk.note is some(note) { <JoinsLegend note={note}/> }
         <SavingTools/>
       </section>
     </div>

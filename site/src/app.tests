@@ -51,3 +51,15 @@ test "a note can still be written when storage is full" {
   tab.type("How human", "90")
   expect written(tab) == "full"
 }
+
+test "the joins can be shown, with the one that would have cut a t's crossbar" {
+  tab = open_tab("/")
+  tab.type("Your message", "unit")
+  tab.type("How human", "25")
+  finish(tab)
+  expect tab.count(css("#note circle")) == 0
+  tab.click("Show the joins")
+  expect tab.is_visible("2 joined") and tab.is_visible("1 refused, to avoid cutting a letter")
+  expect tab.count(css("#note .join")) == 2 and tab.count(css("#note circle")) == 8
+  expect points_of(tab, 3, "blocked").last() == points_of(tab, 3).first()
+}

@@ -11,6 +11,7 @@ pub view Card() {
     <svg
       id="note"
       class="see-through"
+      class.shows-joins={desk.shows_joins}
       viewBox="0 0 {card_width} {card_height}"
       role="img"
       aria-label="The handwritten note"
@@ -43,5 +44,21 @@ view WrittenLetter(letter: Letter, nib: F64) {
     if letter.link is :joined(line) { <path class="line join" d={line_path([line])}/> }
     <path class="line strokes" d={line_path(letter.ink.strokes)}/>
     <path fill="currentColor" d={swell_path(letter.ink.strokes, nib)}/>
+    if desk.shows_joins { <Workings letter={letter} nib={nib}/> }
+  </g>
+}
+
+// These marks show where the pen enters and leaves, and any join that was refused.
+view Workings(letter: Letter, nib: F64) {
+  <g stroke-width={nib * 0.6}>
+    if letter.link is :blocked(line) {
+      <path class="line blocked" stroke-dasharray={nib * 1.3} d={line_path([line])}/>
+    }
+    if letter.ink.entry_point() is some(at) {
+      <circle class="entry" cx={at.x} cy={at.y} r={nib * 1.3}/>
+    }
+    if letter.ink.exit_point() is some(at) {
+      <circle class="exit" cx={at.x} cy={at.y} r={nib * 1.1}/>
+    }
   </g>
 }

@@ -39,6 +39,8 @@ pub live writer = @draft.value.writer
 pub live seed = @draft.value.seed
 pub live stationery = @draft.value.stationery
 
+pub var shows_joins = false
+
 live writing_hand = if @writer == :me { copybook.own } else { edith.borrow(copybook.own) }
 
 pub live typed = symbols.split(@message)
@@ -54,6 +56,7 @@ pub live note = if @is_blank or @is_too_long {
 
 pub fn set_message(text: Str) { @draft.change(it => it.message = text) }
 pub fn turn_dial(setting: Humanity) { @draft.change(it => it.humanity = setting) }
+pub fn show_joins(is_on: Bool) { @shows_joins = is_on }
 pub fn choose_writer(choice: Writer) { @draft.change(it => it.writer = choice) }
 pub fn choose_stationery(choice: Stationery) { @draft.change(it => it.stationery = choice) }
 

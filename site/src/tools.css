@@ -13,3 +13,13 @@ button:hover:enabled { background: #ffffff38 }
 .saves { margin-left: auto }
 .saves .main { background: #efcf85; color: #2b2212 }
 .saves .main:hover:enabled { background: #f8dfa4 }
+
+.reveal { margin-left: auto }
+.tools .reveal[aria-pressed="true"] { background: var(--paper); color: var(--blotter) }
+.legend { color: var(--paper) }
+
+@media (max-width: 36rem) {
+  .tools > button { flex: 1 1 auto; padding-inline: 0.4rem; font-size: 0.8rem }
+  .tools > button :global(svg) { display: none }
+  .saves, .saves button { flex: 1 1 100% }
+}

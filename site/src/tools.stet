@@ -1,6 +1,7 @@
 // These are the controls above and below the card.
 import icons { Icon }
 import ./desk
+import ./note { Note }
 import ./pen
 import ./saving
 import ./stationery { Stationery }
@@ -13,7 +14,26 @@ pub view WritingTools() {
     <button disabled={not pen.is_writing} on.click={pen.finish()}>
       <Icon name={icons.fast_forward}/>"Skip to the end"
     </button>
+    <button
+      class="reveal"
+      aria-pressed={desk.shows_joins}
+      on.click={desk.show_joins(not desk.shows_joins)}
+    >
+      <Icon name={icons.spline}/>"Show the joins"
+    </button>
   </div>
+}
+
+pub view JoinsLegend(note: Note) {
+  live joined = note.letters.count(letter => letter.link is :joined(_))
+  live blocked = note.letters.count(letter => letter.link is :blocked(_))
+
+  <p class="legend">
+    <span class="enters">"Pen enters"</span>
+    <span class="leaves">"Pen leaves"</span>
+    <span class="joined">"{@joined} joined"</span>
+    <span class="refused">"{@blocked} refused, to avoid cutting a letter"</span>
+  </p>
 }
 
 pub view SavingTools() {
