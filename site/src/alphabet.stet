@@ -1,4 +1,5 @@
 // This shows every character of your hand, each as a tile that opens its sheet.
+import ./backup { Backup }
 import ./copybook
 import ./desk
 import ./hand { Hand, Sample, boxes_per_sheet }
@@ -31,6 +32,7 @@ pub view Alphabet() {
         </p>
       </hgroup>
       <div class="row">
+        <Backup/>
         if desk.writer == :edith and not copybook.own.is_empty() {
           <button class="primary" on.click={try_it_out()}>"Write the note in my hand"</button>
         }

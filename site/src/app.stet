@@ -1,4 +1,5 @@
 import icons { Icon }
+import widgets/toasts
 import ./alphabet { Alphabet, Group }
 import ./card { Card }
 import ./copybook
@@ -30,6 +31,7 @@ view Page() {
     if copybook.lesson is some(lesson) {
       <LessonDialog lesson={lesson} on.close={copybook.close()}/>
     }
+    <toasts.ToastList/>
   </main>
 }
 

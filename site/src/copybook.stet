@@ -47,3 +47,8 @@ pub fn take_back(symbol: Str) {
 }
 
 fn save(symbol: Str, sheet: Sheet) { @saved.change(it => it.sheets[symbol] = sheet) }
+
+pub fn absorb(other: Hand) -> Int {
+  @history.clear()
+  @saved.change(it => it.absorb(other))
+}

@@ -60,3 +60,15 @@ pub fn Hand.add(edit self, symbol: Str, sample: Sample) -> Bool {
   @sheets[symbol] = sheet
   true
 }
+
+// Adds as many of another hand's samples as there's room for, and returns how many that was.
+pub fn Hand.absorb(edit self, other: Hand) -> Int {
+  var added = 0
+  for symbol, _ in other.sheets {
+    for sample in other.samples(symbol) {
+      if @add(symbol, sample) { added += 1 }
+    }
+  }
+
+  added
+}

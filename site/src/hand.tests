@@ -24,3 +24,10 @@ test "a saved hand reads back, unless its ink is outside the box" {
   expect json.try_decode<Hand>(saved) == hand_of("aab")
   expect json.try_decode<Hand>(saved.replace("-100", "-999")) is none
 }
+
+test "absorbing another hand fills empty boxes, and replaces nothing" {
+  var hand = hand_of("aa"), other = hand_of("b")
+  other.sheets["a"] = Sheet { boxes: [slash(60), slash(1), slash(2)] }
+  expect hand.absorb(other) == 2
+  expect hand.samples("a") == [slash(60), slash(80), slash(1)] and hand.samples("b") == [slash(60)]
+}

@@ -1,0 +1,34 @@
+// A hand can be saved as a file, so that it can be written on a tablet and used on a laptop.
+import json
+import uploads
+import widgets/toasts
+import ./copybook
+import ./hand { Hand }
+
+pub view Backup() {
+  <button disabled={copybook.own.is_empty()} on.click={back_up()}>"Back up my hand"</button>
+  <uploads.FileButton
+    accept=".json"
+    multiple={false}
+    on.files={for file in value { restore(file) }}
+  >
+    "Add from a backup"
+  </uploads.FileButton>
+}
+
+fn back_up() {
+  Files.download(Files.from_bytes("my-hand.json", "application/json", json.encode(copybook.own)))
+}
+
+action restore(file: File) {
+  queue if running
+
+  text = await Files.read_text(file)
+  hand = json.try_decode<Hand>(text else "")
+    else return toasts.show("That file couldn’t be read as a backup of a hand.", kind: :error)
+
+  match copybook.absorb(hand) {
+    0 => toasts.show("Nothing was added. You have those samples already, or their boxes are full.")
+    added => toasts.show("Added {added.with_noun("sample", "samples")}.", kind: :success)
+  }
+}
