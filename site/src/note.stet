@@ -4,7 +4,7 @@ import ./crossing { Trail }
 import ./hand { Hand }
 import ./ink { Ink }
 import ./join { Link, connects_cleanly }
-import ./layout
+import ./layout { Layout }
 import ./manner { Manner }
 import ./script { Pick, is_from, lacks, may_follow }
 
@@ -44,7 +44,19 @@ pub fn compose(hand: Hand, typed: [Text], manner: Manner, seed: Int) -> Note? {
   }
 
   picks = try script.pick_samples(hand, typed, manner.variety, seed)
-  placed = layout.lay_out(picks, manner, seed)
+  join_up(picks, layout.lay_out(picks, manner, seed), manner)
+}
+
+// Joins are made last, so that nothing moves a letter after its joins have been checked.
+fn join_up(picks: [Pick], placed: Layout, manner: Manner) -> Note {
+  proved require placed.inks.size == picks.size
+  proved require every i in 0..picks.size {
+    placed.inks[i].strokes.size == picks[i].sample.strokes.size
+  }
+
+  claim result.letters.size == picks.size
+  claim every i in 0..picks.size { identical(result.letters[i].pick, picks[i]) }
+
   var letters = List<Letter>()
   for i, pick in picks {
     link: Link = if i > 0 and manner.joins_up() and may_join(picks[i - 1].symbol, pick.symbol) {
