@@ -2,7 +2,7 @@
 import ./curve { Vector }
 import ./frailty { Frailty }
 import ./ink { Ink, to_point }
-import ./lines { Kind, Seat, Span }
+import ./lines { Kind, Span }
 import ./manner { Manner }
 import ./robot
 import ./script { Pick }
@@ -15,9 +15,10 @@ pub const card_width = 14_000
 pub const card_height = 10_000
 const writing_width = 11_400.0
 const writing_height = 8_000.0
+const least_margin = 500.0
 
 // These are in a sample's own units, in which a small letter is 100 high.
-pub const row_pitch = 310.0
+const least_row_pitch = 310.0
 const letter_gap = 25.0
 const word_gap = 88.0
 
@@ -25,7 +26,7 @@ const word_gap = 88.0
 const largest_scale = 7.0
 const scale_for_splitting_words = 2.5
 
-pub data Layout { inks: List<Ink>, scale: F64, first_baseline: F64 }
+pub data Layout { inks: List<Ink>, scale: F64 }
 
 pub fn lay_out(picks: [Pick], manner: Manner, seed: Int) -> Layout {
   claim result.inks.size == picks.size
@@ -33,30 +34,61 @@ pub fn lay_out(picks: [Pick], manner: Manner, seed: Int) -> Layout {
 
   shapes = picks.map(pick => robot.stiffen(Shape.of(pick.sample), manner.stiffness))
   spans = measure(picks, shapes, manner.stiffness)
-  scale = fitting_scale(spans)
+  scale = fitting_scale(spans, row_pitch(shapes))
   frailty = Frailty { manner, seed, row_width: writing_width / scale }
-  seats = lines.wrap(spans, frailty.room())
-  origin = centered_origin(spans, seats, scale)
+  center_on_card(set_in_rows(shapes, spans, frailty), scale)
+}
 
-  var inks = List<Ink>()
-  for i, shape in shapes {
-    box = Bounds.of(shape.strokes)
+fn set_in_rows(shapes: [Shape], spans: [Span], frailty: Frailty) -> List<Shape> {
+  proved require spans.size == shapes.size
+  claim result.size == shapes.size
+  claim every i in 0..shapes.size { result[i].strokes.size == shapes[i].strokes.size }
+
+  pitch = row_pitch(shapes)
+  var placed = List<Shape>()
+  for i, seat in lines.wrap(spans, frailty.room()) {
+    box = Bounds.of(shapes[i].strokes)
     slack = spans[i].right - spans[i].left - box.width()
-    shift = Vector { x: seats[i].x + slack / 2.0 - box.left }
-    row = seats[i].row
-    row_start = origin + Vector { y: F64(row) * row_pitch * scale }
-    strokes = shape.strokes.map(stroke => {
-      stroke.map(point => to_point(row_start + frailty.stray(point + shift, row, i) * scale))
+    along = Vector { x: seat.x + slack / 2.0 - box.left }
+    down = Vector { y: F64(seat.row) * pitch }
+    strokes = shapes[i].strokes.map(stroke => {
+      stroke.map(point => frailty.stray(point + along, seat.row, i) + down)
     })
 
-    inks.push(Ink { strokes, entry: shape.entry, exit: shape.exit })
+    placed.push(Shape { ..shapes[i], strokes })
   }
 
-  Layout { inks, scale, first_baseline: origin.y }
+  placed
+}
+
+// If tall or leaning letters would reach the edge, the whole note is made a little smaller.
+fn center_on_card(shapes: [Shape], wanted_scale: F64) -> Layout {
+  claim result.inks.size == shapes.size
+  claim every i in 0..shapes.size { result.inks[i].strokes.size == shapes[i].strokes.size }
+
+  box = Bounds.of(shapes.flat_map(shape => shape.strokes))
+  card = Vector { x: F64(card_width), y: F64(card_height) }
+  safe = card - 2.0 * least_margin
+  overshoot = max(box.width() / safe.x, box.height() / safe.y) * wanted_scale
+  scale = wanted_scale / max(overshoot, 1.0)
+  origin = (card - Vector { x: box.left + box.right, y: box.top + box.bottom } * scale) / 2.0
+  inks = shapes.map(shape => {
+    strokes = shape.strokes.map(stroke => stroke.map(point => to_point(origin + point * scale)))
+    Ink { strokes, entry: shape.entry, exit: shape.exit }
+  })
+
+  Layout { inks, scale }
+}
+
+// A hand that overflows its guidelines gets more room between its rows.
+fn row_pitch(shapes: [Shape]) -> F64 {
+  max(least_row_pitch, Bounds.of(shapes.flat_map(shape => shape.strokes)).height())
 }
 
 // Sets the whole message along one long line. A robot gives every character the same room.
 fn measure(picks: [Pick], shapes: [Shape], stiffness: F64) -> List<Span> {
+  claim result.size == shapes.size
+
   var spans = List<Span>()
   for i, shape in shapes {
     kind = kind_of(picks[i].symbol)
@@ -80,33 +112,18 @@ fn kind_of(symbol: Str) -> Kind {
 }
 
 // The largest scale at which every row fits on the card.
-fn fitting_scale(spans: [Span]) -> F64 {
+fn fitting_scale(spans: [Span], pitch: F64) -> F64 {
   whole_words = writing_width / (lines.longest_word(spans) + 1.0)
   var scale = whole_words.clamp(scale_for_splitting_words, largest_scale)
-  while extent(spans, lines.wrap(spans, writing_width / scale)).y * scale > writing_height {
+  while F64(rows_needed(spans, writing_width / scale)) * pitch * scale > writing_height {
     scale *= 0.96
   }
 
   scale
 }
 
-// The width and the height of the rows, as far as the last of the ink.
-fn extent(spans: [Span], seats: [Seat]) -> Vector {
-  var size = Vector {}
-  for i, span in spans {
-    if span.kind != :ink { continue }
-    size.x = max(size.x, seats[i].x + span.right - span.left)
-    size.y = F64(seats[i].row + 1) * row_pitch
-  }
-
-  size
-}
-
-// Where the first baseline has to start for the writing to be in the middle of the card.
-fn centered_origin(spans: [Span], seats: [Seat], scale: F64) -> Vector {
-  size = extent(spans, seats) * scale
-  Vector {
-    x: (F64(card_width) - min(size.x, writing_width)) / 2.0,
-    y: (F64(card_height) - size.y) / 2.0 + row_pitch * 0.65 * scale,
-  }
+// Blank rows after the last of the ink don't count.
+fn rows_needed(spans: [Span], room: F64) -> Int {
+  last = spans.find_last_where(span => span.kind == :ink) else return 0
+  lines.wrap(spans, room)[last].row + 1
 }

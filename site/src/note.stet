@@ -19,11 +19,7 @@ pub fn Letter.trails(self) -> List<Trail> {
   if @link is :joined(line) { [line] + @ink.strokes } else { @ink.strokes }
 }
 
-pub type Note {
-  pub readonly letters: List<Letter>,
-  pub readonly scale: F64,
-  pub readonly first_baseline: F64,
-}
+pub type Note { pub readonly letters: List<Letter>, pub readonly scale: F64 }
   // Letters are joined only when the connecting line cuts through neither.
   claim every i in 0..@letters.size {
     if @letters[i].link is :joined(line) {
@@ -68,7 +64,7 @@ fn join_up(picks: [Pick], placed: Layout, manner: Manner) -> Note {
     letters.push(Letter { pick, ink: placed.inks[i], link })
   }
 
-  Note { letters, scale: placed.scale, first_baseline: placed.first_baseline }
+  Note { letters, scale: placed.scale }
 }
 
 // The letters are exactly the typed characters, in order, each from one of its own samples.

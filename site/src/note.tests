@@ -1,4 +1,6 @@
 import ./edith { ediths_hand }
+import ./fixtures { stroke }
+import ./hand { Sample }
 import ./ink { to_vector }
 import ./layout { card_height, card_width }
 import ./manner { Humanity, best_behavior }
@@ -66,4 +68,26 @@ test "any message reads in order, and stays on the card" (
   pieces = ["the", "Wj", "ff", "minimum", "Ty", ".", "'", "il", " ", " ", "\n", "goodbye, then"]
   message = keys.map(key => pieces[Int(key) % pieces.size]).join("")
   expect_readable(ediths_hand, message, humanity, seed)
+}
+
+test "an apostrophe stays ahead of a wide letter in slanted writing" {
+  expect_readable(ediths_hand, "'minimum", 67, seed: 72)
+}
+
+test "samples that fill their whole boxes stay on the card" {
+  var hand = Hand()
+  width = each(20, 360)
+  outline = stroke([(0, 140), (0, -260), (width, -260), (width, 140), (0, 140)])
+  _ = hand.add("o", Sample { strokes: [outline] })
+  message =
+    each("o\no\no", "ooo\n".repeat(4), "o".repeat(36), "oooo ".repeat(5), "oo o ".repeat(30))
+  for seed in 0..6 {
+    box = Bounds.of(
+      write(hand, message, 100, seed).letters
+        .flat_map(it => it.trails())
+        .map(it => it.map(to_vector))
+    )
+    expect 0.0 < box.left and box.right < F64(card_width)
+    expect 0.0 < box.top and box.bottom < F64(card_height)
+  }
 }
