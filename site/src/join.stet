@@ -39,18 +39,19 @@ pub fn link(left: Ink, right: Ink, reach: F64) -> Link {
 // The most graceful comes first.
 fn proposals(from: Vector, leaving: Vector, arriving: Vector, to: Vector) -> List<Arc> {
   (span, along) = ((to - from).length(), (to - from).direction())
-  level = Vector { x: 1.0 }
 
-  // A stroke that's heading right flows into the join. Any other meets it at a corner.
-  onward = if leaving.x > 0.3 { leaving } else { (along + level).direction() }
+  // A stroke that's heading right flows into the join. One that ends going down turns up in a small
+  // hook, and any other meets the join at a corner.
+  turning = if leaving.y > 0.7 { Vector { x: 1.0, y: 0.6 } } else { along + Vector { x: 1.0 } }
+  onward = if leaving.x > 0.3 { leaving } else { turning.direction() }
   inward = if arriving.x > 0.3 and arriving.dot(along) > 0.3 { arriving } else { along }
 
   flowing = Arc { from, leaving: onward * span * 0.35, arriving: inward * span * 0.35, to }
   straight = Arc { from, leaving: along * span / 3.0, arriving: along * span / 3.0, to }
 
   // A round letter, such as an a, starts on its far side and heads back, so the pen may climb over
-  // it. Arching into any other letter would look like a stray loop.
-  if arriving.x > -0.75 { return [flowing, straight] }
+  // it from the last letter's tail. An arch anywhere else would look like a stray loop.
+  if arriving.x > -0.75 or leaving.x <= 0.3 { return [flowing, straight] }
   climb = Vector { x: 0.25, y: -0.2 }
   arched = Arc { from, leaving: climb * span, arriving: Vector { x: 0.66, y: 0.42 } * span, to }
   [flowing, straight, arched]

@@ -19,7 +19,7 @@ const least_margin = 500.0
 
 // These are in a sample's own units, in which a small letter is 100 high.
 const least_row_pitch = 310.0
-const letter_gap = 25.0
+const letter_gap = 27.0
 const word_gap = 88.0
 
 // A scale is the number of the card's units in one of a sample's.

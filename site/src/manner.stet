@@ -8,7 +8,7 @@ pub const best_behavior = 25
 
 // Each of these runs from 0 to 1.
 pub data Manner {
-  stiffness: F64,  // Letters are made of straight lines, and set in cells of one width.
+  stiffness: F64,  // Letters step along a grid, in cells of one width.
   variety: F64,    // Samples are picked at random.
   drift: F64,      // The slant, the size and the baseline wander.
   crowding: F64,   // Words are squeezed in at the ends of rows.

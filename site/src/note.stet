@@ -8,8 +8,9 @@ import ./layout { Layout }
 import ./manner { Manner }
 import ./script { Pick, is_from, lacks, may_follow }
 
-// The longest join, in a sample's units. It gets from the baseline to the top of a printed l.
-const longest_join = 230.0
+// The longest join, in a sample's units. A line from the baseline to the top of a printed l would
+// be longer, and would make two of them look like an N.
+const longest_join = 170.0
 
 // `link` is how the pen came here from the letter before. A blank is a letter with no strokes.
 pub data Letter { pick: Pick, ink: Ink, link: Link }

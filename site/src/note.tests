@@ -91,3 +91,10 @@ test "samples that fill their whole boxes stay on the card" {
     expect 0.0 < box.top and box.bottom < F64(card_height)
   }
 }
+
+test "printed stems join where they're short, but a doubled l isn't made into an N" {
+  var hand = Hand()
+  _ = hand.add("l", Sample { strokes: [stroke([(150, -190), (150, 0)])] })
+  _ = hand.add("i", Sample { strokes: [stroke([(150, -100), (150, 0)]), stroke([(150, -150)])] })
+  expect joined_up(write(hand, "illi")) == "ill~i"
+}

@@ -23,7 +23,12 @@ pub fn advance(left: Shape, right: Shape, gap: F64) -> F64 {
     }
   }
 
-  needed + gap
+  needed + gap + elbow_room(left_box) + elbow_room(right_box)
+}
+
+// A bare stem, such as a printed l, needs more room than its ink takes up.
+fn elbow_room(box: Bounds) -> F64 {
+  if box.height() < 70.0 { 0.0 } else { max(40.0 - box.width(), 0.0) / 2.0 }
 }
 
 // How far right the ink reaches in each band, or in the bands on either side of it.

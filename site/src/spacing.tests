@@ -21,3 +21,8 @@ test "marks at different heights stay in order too" {
 test "a wide letter doesn't slide under an apostrophe" {
   expect advance(line((0, -180), (10, -150)), line((0, -50), (140, -50)), 15.0) == 19.0
 }
+
+test "bare stems are given room on both sides" {
+  stem = line((50, -200), (50, 0))
+  expect advance(stem, stem, 15.0) == 55.0
+}
