@@ -4,6 +4,7 @@
 
 :root {
   --font-heading: "Iowan Old Style", "Palatino Linotype", Palatino, Georgia, "Liberation Serif", serif;
+  color-scheme: light;
   --radius: 8px;
   --desk: #ece3d3;
   --blotter: #27423c;
@@ -59,5 +60,5 @@ h1, h2 { font-family: var(--font-heading); font-weight: 500; letter-spacing: -0.
 @media (max-width: 56rem) {
   .desk { grid-template-columns: minmax(0, 1fr); gap: 1.25rem }
   .result { order: -1 }
-  .message textarea { font-size: 1rem }
+  .message textarea { height: 10rem; font-size: 1rem }
 }

@@ -63,3 +63,20 @@ test "the joins can be shown, with the one that would have cut a t's crossbar" {
   expect tab.count(css("#note .join")) == 2 and tab.count(css("#note circle")) == 8
   expect points_of(tab, 3, "blocked").last() == points_of(tab, 3).first()
 }
+
+test "the page and the lesson fit a phone" {
+  tab = open_tab("/")
+  tab.resize(360, 740)
+  finish(tab)
+  expect not tab.overflows_horizontally(css("html, main"))
+  tab.click("Write my alphabet")
+  expect not tab.overflows_horizontally(css("dialog"))
+  expect tab.bounding_boxes(css(".pad")).all(box => box.width >= 140.0)
+}
+
+test "nothing that someone does at random breaks the page" {
+  set_time_limit(120s)
+  tab = open_tab("/")
+  tab.set_frame_rate(4)
+  tab.run_random_steps(60)
+}

@@ -17,3 +17,8 @@ text { text-anchor: middle; fill: var(--pencil) }
 .verdict { display: grid; grid-template-columns: auto 1fr; column-gap: 0.75rem; align-items: center; padding: 0.6rem 1rem; border-top: 1px solid var(--edge); line-height: 1.25 }
 .tick { grid-row: span 2; display: grid; place-items: center; width: 2rem; height: 2rem; border: 2px solid var(--edge); border-radius: 4px; font-size: 1.4rem; color: var(--red); background: white }
 .passes .tick { color: var(--green) }
+
+/* On a phone the dial goes right under the card, so that both can be seen as it turns. */
+@media (max-width: 56rem) {
+  .dial { order: -1 }
+}
