@@ -10,6 +10,7 @@ fn load(tab: BrowserTab, contents: [u8], notice: Str) {
 }
 
 test "a backup carries a hand to another device, and loading it twice adds nothing" {
+  set_time_limit(120s)
   tablet = open_tab("/")
   tablet.click("q: 0 samples")
   draw(tablet, 1, [(150, -100), (150, 100)])

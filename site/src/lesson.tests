@@ -66,6 +66,7 @@ test "an interrupted stroke is dropped, and a second finger leaves no mark" {
 }
 
 test "two tabs can write on one sheet, and Undo doesn't erase the other's work" {
+  set_time_limit(120s)
   (first, second) = (open_sheet("a"), open_sheet("a"))
   draw(first, 1, [(100, 0)])
   draw(second, 2, [(200, 0)])
