@@ -89,7 +89,6 @@ pub proof fn meets_only_at_its_ends(
   claim (i == 1 and s == 0) or (i == trail.size - 1 and s == n)
 
   (a, b, c, d) = (trail[i - 1], trail[i], ink[k][max(j - 1, 0)], ink[k][j])
-  prove piece_is_clear(trail, i, ink[k], j)
   spans_overlap(a.x, b.x, c.x, d.x, s, t, n)
   spans_overlap(a.y, b.y, c.y, d.y, s, t, n)
   ends_straddle(a, b, c, d, s, t, n)
