@@ -2,7 +2,20 @@
 
 header { display: flex; align-items: center; gap: 0.75rem }
 h2 { flex: 1; font-size: clamp(1.2rem, 4vw, 1.7rem) }
-h2 b { display: inline-block; min-width: 1.4em; margin-left: 0.15em; border-radius: 8px; background: var(--desk); color: var(--red); font-size: 1.6em; font-weight: 500; line-height: 1.4; text-align: center }
+
+h2 b {
+  display: inline-block;
+  min-width: 1.4em;
+  margin-left: 0.15em;
+  border-radius: 8px;
+  background: var(--desk);
+  color: var(--red);
+  font-size: 1.6em;
+  font-weight: 500;
+  line-height: 1.4;
+  text-align: center;
+}
+
 .place { color: var(--pencil); white-space: nowrap }
 
 .boxes { display: grid; grid-template-columns: repeat(3, 1fr); gap: 0.25rem 1rem }
