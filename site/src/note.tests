@@ -1,3 +1,4 @@
+import ./curve { Vector }
 import ./edith { ediths_hand }
 import ./fixtures { stroke }
 import ./hand { Sample }
@@ -97,4 +98,19 @@ test "printed stems join where they're short, but a doubled l isn't made into an
   _ = hand.add("l", Sample { strokes: [stroke([(150, -190), (150, 0)])] })
   _ = hand.add("i", Sample { strokes: [stroke([(150, -100), (150, 0)]), stroke([(150, -150)])] })
   expect joined_up(write(hand, "illi")) == "ill~i"
+}
+
+test "on best behavior, each letter is its own sample, moved and scaled" {
+  note = write(ediths_hand, "Quick, little fox!")
+  for letter in note.letters {
+    (some(spots), some(points)) =
+      (letter.pick.sample.strokes.first(), letter.ink.strokes.first()) else continue
+    for i, given in letter.pick.sample.strokes {
+      for spot in given {
+        offset = Vector { x: F64(spot.x - spots[0].x), y: F64(spot.y - spots[0].y) }
+        wanted = to_vector(points[0]) + offset * note.scale
+        expect letter.ink.strokes[i].any(point => (to_vector(point) - wanted).length() < 1.5)
+      }
+    }
+  }
 }
