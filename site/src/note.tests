@@ -114,3 +114,20 @@ test "on best behavior, each letter is its own sample, moved and scaled" {
     }
   }
 }
+
+fn first_row_size(note: Note) -> Int {
+  lefts = note.letters.filter(it => it.pick.sample.is_written()).map(it => bounds(it).left)
+  for i in 1..lefts.size {
+    if lefts[i] < lefts[i - 1] { return i }
+  }
+
+  lefts.size
+}
+
+test "a hopeless hand crams more into a row, and is flatter by the end of the note" {
+  message = "n ".repeat(120)
+  (neat, hopeless) = (write(ediths_hand, message), write(ediths_hand, message, 100))
+  expect first_row_size(hopeless) > first_row_size(neat)
+  heights = hopeless.letters.map(it => bounds(it).height().to_int_clamped())
+  expect heights[200..].sum() * 100 < heights[..40].sum() * 85
+}
