@@ -25,6 +25,30 @@ pub data Sample { strokes: List<Stroke> = [] }
 
 pub fn Sample.is_written(self) -> Bool { not @strokes.is_empty() }
 
+// Whether two samples come out the same in a note, which ignores how far along its box each one is.
+pub fn Sample.is_like(self, other: Sample) -> Bool {
+  claim if self == other { result }
+  claim result
+    == (@strokes.size == other.strokes.size and every k in 0..@strokes.size {
+      @strokes[k].size == other.strokes[k].size and every j in 0..@strokes[k].size {
+        (mine, theirs) = (@strokes[k][j], other.strokes[k][j])
+        mine.y == theirs.y and mine.x - theirs.x == @strokes[0][0].x - other.strokes[0][0].x
+      }
+    })
+
+  if @strokes.size != other.strokes.size { return false }
+  for k, stroke in @strokes {
+    if stroke.size != other.strokes[k].size { return false }
+    shift = other.strokes[0][0].x - @strokes[0][0].x
+    for j, spot in stroke {
+      twin = other.strokes[k][j]
+      if twin.y != spot.y or twin.x != spot.x + shift { return false }
+    }
+  }
+
+  true
+}
+
 // The boxes for one character. Any of them may be left empty.
 pub data Sheet { boxes: List<Sample> } where boxes.size == boxes_per_sheet
 

@@ -1,4 +1,4 @@
-import ./fixtures { hand_of, slash }
+import ./fixtures { hand_of, slash, stroke }
 
 test "an empty box isn't a sample" {
   var hand = Hand()
@@ -30,4 +30,12 @@ test "absorbing another hand fills empty boxes, and replaces nothing" {
   other.sheets["a"] = Sheet { boxes: [slash(60), slash(1), slash(2)] }
   expect hand.absorb(other) == 2
   expect hand.samples("a") == [slash(60), slash(80), slash(1)] and hand.samples("b") == [slash(60)]
+}
+
+test "a sample is like itself moved sideways, but not raised, or with its dot moved" {
+  i = Sample { strokes: [stroke([(50, -100), (50, 0)]), stroke([(50, -150)])] }
+  expect i.is_like(Sample { strokes: [stroke([(90, -100), (90, 0)]), stroke([(90, -150)])] })
+  expect not i.is_like(Sample { strokes: [stroke([(50, -110), (50, -10)]), stroke([(50, -160)])] })
+  expect not i.is_like(Sample { strokes: [i.strokes[0], stroke([(90, -150)])] })
+  expect not i.is_like(Sample { strokes: [i.strokes[0]] })
 }

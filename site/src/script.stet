@@ -50,14 +50,21 @@ pub fn pick_samples(hand: Hand, typed: [Text], variety: F64, seed: Int) -> List<
 
 fn pick_after(previous: read Pick?, hand: Hand, symbol: Str, wish: Size) -> Pick {
   proved require not lacks(hand, symbol)
+  proved require if previous is some(before) { is_from(hand, before) }
   claim result.symbol == symbol and is_from(hand, result)
   claim if previous is some(before) { may_follow(hand, before, result) }
 
   if not needs_ink(symbol) { return Pick { symbol } }
   samples = hand.samples(symbol)
   var choice = wish % samples.size
-  if previous is some(before) and before.symbol == symbol and before.choice == choice {
-    choice = if choice + 1 < samples.size { choice + 1 } else { 0 }
+  if previous is some(before) and before.symbol == symbol {
+    if choice == before.choice {
+      choice = if choice + 1 < samples.size { choice + 1 } else { 0 }
+    }
+
+    if before.sample.is_like(samples[choice]) {
+      choice = samples.find_where(sample => not before.sample.is_like(sample)) else choice
+    }
   }
 
   Pick { symbol, choice, sample: samples[choice] }
@@ -72,8 +79,13 @@ pub spec fn is_from(hand: Hand, pick: Pick) -> Bool {
   }
 }
 
-// Doubled letters use different samples when two exist.
+// Doubled letters use different samples when two exist. They come from different boxes, and they
+// only look alike if all of that letter's samples do.
 pub spec fn may_follow(hand: Hand, first: Pick, second: Pick) -> Bool {
   is_doubled = first.symbol == second.symbol and needs_ink(second.symbol)
-  not is_doubled or hand.samples(second.symbol).size < 2 or first.choice != second.choice
+  samples = hand.samples(second.symbol)
+  if is_doubled and samples.size >= 2 {
+    first.choice != second.choice
+      and (not first.sample.is_like(second.sample) or samples.all(it => first.sample.is_like(it)))
+  }
 }
