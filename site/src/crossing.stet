@@ -72,8 +72,44 @@ spec fn meet(a: Point, b: Point, c: Point, d: Point, s: Int, t: Int, n: Int) -> 
     and a.y * (n - s) + b.y * s == c.y * (n - t) + d.y * t
 }
 
-// Wherever a clear trail meets ink, that's its very start or its very end.
-pub proof fn meets_only_at_its_ends(
+// Wherever the trail meets the ink, that's its very start or its very end. This is plain geometry,
+// and shares nothing with the check above.
+pub spec fn stays_off(trail: [Point], ink: [Trail]) -> Bool {
+  every i in 1..trail.size {
+    every k in 0..ink.size {
+      every j in 0..ink[k].size {
+        every at: Meeting {
+          if meet(trail[i - 1], trail[i], ink[k][max(j - 1, 0)], ink[k][j], at.s, at.t, at.n) {
+            (i == 1 and at.s == 0) or (i == trail.size - 1 and at.s == at.n)
+          }
+        }
+      }
+    }
+  }
+}
+
+spec data Meeting { s: Int, t: Int, n: Int }
+
+pub proof fn clear_stays_off(trail: [Point], ink: [Trail]) {
+  require is_clear(trail, ink)
+  claim stays_off(trail, ink)
+
+  prove every i in 1..trail.size {
+    every k in 0..ink.size {
+      every j in 0..ink[k].size {
+        every at: Meeting {
+          if meet(trail[i - 1], trail[i], ink[k][max(j - 1, 0)], ink[k][j], at.s, at.t, at.n) {
+            (i == 1 and at.s == 0) or (i == trail.size - 1 and at.s == at.n)
+          }
+        }
+      }
+    }
+  } by {
+    meets_only_at_its_ends(trail, ink, i, k, j, at.s, at.t, at.n)
+  }
+}
+
+proof fn meets_only_at_its_ends(
   trail: [Point],
   ink: [Trail],
   i: Int,

@@ -1,6 +1,6 @@
 // This looks for a line from where the pen leaves one letter to where it enters the next. The
 // curves are only proposals, and the exact check in crossing.stet decides.
-import ./crossing { Point, Trail, is_clear }
+import ./crossing { Point, Trail, clear_stays_off, is_clear, stays_off }
 import ./curve { Arc, Vector }
 import ./ink { Ink, to_point, to_vector }
 
@@ -9,8 +9,27 @@ const pieces_in_a_join = 12
 // A blocked link keeps the line that was turned down, so that the page can show why.
 pub type Link = lifted | joined(Trail) | blocked(Trail)
 
-// The line runs from one letter's exit to the other's entry, and touches neither on the way.
-pub fn connects_cleanly(line: [Point], left: Ink, right: Ink) -> Bool {
+// The line runs from one letter's exit to the other's entry, and meets neither on the way. This is
+// the rule, so it calls none of the code that makes or checks a join.
+pub spec fn cuts_neither(line: [Point], left: Ink, right: Ink) -> Bool {
+  opaque
+  line.size >= 2
+    and 0 <= left.exit < left.strokes.size
+    and 0 <= right.entry < right.strokes.size
+    and left.strokes[left.exit].last() == line[0]
+    and right.strokes[right.entry].first() == line[line.size - 1]
+    and stays_off(line, left.strokes)
+    and stays_off(line, right.strokes)
+}
+
+fn connects_cleanly(line: [Point], left: Ink, right: Ink) -> Bool {
+  claim if result { cuts_neither(line, left, right) } by {
+    if result {
+      clear_stays_off(line, left.strokes)
+      clear_stays_off(line, right.strokes)
+    }
+  }
+
   line.size >= 2
     and left.exit_point() == line[0]
     and right.entry_point() == line[line.size - 1]
@@ -20,7 +39,7 @@ pub fn connects_cleanly(line: [Point], left: Ink, right: Ink) -> Bool {
 
 // A pen doesn't go backward to join on, or farther than `reach`.
 pub fn link(left: Ink, right: Ink, reach: F64) -> Link {
-  claim if result is :joined(line) { connects_cleanly(line, left, right) }
+  claim if result is :joined(line) { cuts_neither(line, left, right) }
 
   (some(exit), some(entry)) = (left.exit_point(), right.entry_point()) else return :lifted
   (from, to) = (to_vector(exit), to_vector(entry))

@@ -3,7 +3,7 @@ import unicode
 import ./crossing { Trail }
 import ./hand { Hand }
 import ./ink { Ink }
-import ./join { Link, connects_cleanly }
+import ./join { Link, cuts_neither }
 import ./layout { Layout }
 import ./manner { Manner }
 import ./script { Pick, is_from, lacks, may_follow }
@@ -24,7 +24,7 @@ pub type Note { pub readonly letters: List<Letter>, pub readonly scale: F64 }
   // Letters are joined only when the connecting line cuts through neither.
   claim every i in 0..@letters.size {
     if @letters[i].link is :joined(line) {
-      i > 0 and connects_cleanly(line, @letters[i - 1].ink, @letters[i].ink)
+      i > 0 and cuts_neither(line, @letters[i - 1].ink, @letters[i].ink)
     }
   }
   // No letter loses a stroke or gains one.
@@ -37,6 +37,15 @@ pub fn compose(hand: Hand, typed: [Text], manner: Manner, seed: Int) -> Note? {
   claim if result is some(note) {
     every i in 1..note.letters.size {
       may_follow(hand, note.letters[i - 1].pick, note.letters[i].pick)
+    }
+  }
+
+  // Only small letters are joined, and a stiff hand joins nothing.
+  claim if result is some(note) {
+    every i in 1..note.letters.size {
+      if note.letters[i].link is :joined(_) {
+        manner.joins_up() and is_small(typed[i - 1]) and is_small(typed[i])
+      }
     }
   }
 
@@ -53,10 +62,16 @@ fn join_up(picks: [Pick], placed: Layout, manner: Manner) -> Note {
 
   claim result.letters.size == picks.size
   claim every i in 0..picks.size { identical(result.letters[i].pick, picks[i]) }
+  claim every i in 1..picks.size {
+    if result.letters[i].link is :joined(_) {
+      manner.joins_up() and is_small(picks[i - 1].symbol) and is_small(picks[i].symbol)
+    }
+  }
 
   var letters = List<Letter>()
   for i, pick in picks {
-    link: Link = if i > 0 and manner.joins_up() and may_join(picks[i - 1].symbol, pick.symbol) {
+    are_small = i > 0 and is_small(picks[i - 1].symbol) and is_small(pick.symbol)
+    link: Link = if are_small and manner.joins_up() {
       join.link(placed.inks[i - 1], placed.inks[i], longest_join * placed.scale)
     } else {
       :lifted
@@ -76,6 +91,4 @@ spec fn spells(letters: [Letter], hand: Hand, typed: [Text]) -> Bool {
 }
 
 // Only small letters are joined. A line out of a capital can change it, as from a P to an R.
-fn may_join(left: Str, right: Str) -> Bool {
-  left.char_list().any(unicode.is_lower) and right.char_list().any(unicode.is_lower)
-}
+fn is_small(symbol: Str) -> Bool { symbol.char_list().any(unicode.is_lower) }

@@ -48,6 +48,12 @@ test "only small letters within a word are joined" {
   expect joined_up(write(ediths_hand, "in iPl i1n.")) == "i~n iPl i1n."
 }
 
+test "joins begin once the dial is past 12" {
+  humanity = each(0..=100)
+  expect Manner.at(humanity).joins_up() == (humanity > 12)
+  expect joined_up(write(ediths_hand, "in", humanity)) == if humanity > 12 { "i~n" } else { "in" }
+}
+
 test "a robot joins nothing, and keeps its columns straight" {
   note = write(ediths_hand, "mini\nimmn", humanity: 0)
   expect joined_up(note) == "mini\nimmn"
