@@ -1,4 +1,5 @@
 // This chooses how large to write, and puts each letter in its place on the card.
+import ./clearance
 import ./curve { Vector }
 import ./frailty { Frailty }
 import ./ink { Ink, to_point }
@@ -45,8 +46,9 @@ fn set_in_rows(shapes: [Shape], spans: [Span], frailty: Frailty) -> List<Shape> 
   claim every i in 0..shapes.size { result[i].strokes.size == shapes[i].strokes.size }
 
   pitch = row_pitch(shapes)
+  seats = lines.wrap(spans, frailty.room())
   var placed = List<Shape>()
-  for i, seat in lines.wrap(spans, frailty.room()) {
+  for i, seat in seats {
     box = Bounds.of(shapes[i].strokes)
     slack = spans[i].right - spans[i].left - box.width()
     along = Vector { x: seat.x + slack / 2.0 - box.left }
@@ -58,7 +60,8 @@ fn set_in_rows(shapes: [Shape], spans: [Span], frailty: Frailty) -> List<Shape> 
     placed.push(Shape { ..shapes[i], strokes })
   }
 
-  placed
+  nudges = clearance.nudges(placed, seats)
+  List.filled_by(placed.size, i => placed[i].moved(nudges[i]))
 }
 
 // If tall or leaning letters would reach the edge, the whole note is made a little smaller.

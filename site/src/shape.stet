@@ -33,6 +33,10 @@ fn is_afterthought(stroke: Curve, longest: Curve) -> Bool {
   is_speck or is_accent or is_crossbar
 }
 
+pub fn Shape.moved(self, offset: Vector) -> Shape {
+  Shape { ..self, strokes: @strokes.map(stroke => stroke.map(point => point + offset)) }
+}
+
 pub fn Shape.entry_point(self) -> Vector? { (try @strokes.get(@entry)).first() }
 pub fn Shape.exit_point(self) -> Vector? { (try @strokes.get(@exit)).last() }
 
