@@ -34,6 +34,8 @@ pub fn Arc.at(self, share: F64) -> Vector {
 
 // A curve through all of the places, whose points are about `spacing` apart.
 pub fn smooth(places: [Vector], spacing: F64) -> Curve {
+  claim if not places.is_empty() { result.size >= 1 }
+
   var curve: Curve = [places.first() else return []]
   for i in 1..places.size {
     (from, to) = (places[i - 1], places[i])

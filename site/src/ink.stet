@@ -1,9 +1,18 @@
 // Ink is a letter in its final place on the card.
 import ./crossing { Point, Trail, farthest }
 import ./curve { Vector }
+import ./shape { Shape }
 
 // The pen enters at the start of the stroke `entry`, and leaves at the end of the stroke `exit`.
 pub data Ink { strokes: List<Trail>, entry: Int = 0, exit: Int = 0 }
+
+// A point for each of the shape's points, stroke by stroke, with the same entry and exit.
+pub spec fn Ink.follows(self, shape: Shape) -> Bool {
+  @entry == shape.entry
+    and @exit == shape.exit
+    and @strokes.size == shape.strokes.size
+    and every k in 0..@strokes.size { @strokes[k].size == shape.strokes[k].size }
+}
 
 pub fn Ink.entry_point(self) -> Point? { (try @strokes.get(@entry)).first() }
 pub fn Ink.exit_point(self) -> Point? { (try @strokes.get(@exit)).last() }

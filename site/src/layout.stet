@@ -32,6 +32,7 @@ pub data Layout { inks: List<Ink>, scale: F64 }
 pub fn lay_out(picks: [Pick], manner: Manner, seed: Int) -> Layout {
   claim result.inks.size == picks.size
   claim every i in 0..picks.size { result.inks[i].strokes.size == picks[i].sample.strokes.size }
+  claim every i in 0..picks.size { result.inks[i].follows(Shape.of(picks[i].sample)) }
 
   shapes = picks.map(pick => robot.stiffen(Shape.of(pick.sample), manner.stiffness))
   spans = measure(picks, shapes, manner.stiffness)
@@ -43,7 +44,7 @@ pub fn lay_out(picks: [Pick], manner: Manner, seed: Int) -> Layout {
 fn set_in_rows(shapes: [Shape], spans: [Span], frailty: Frailty) -> List<Shape> {
   proved require spans.size == shapes.size
   claim result.size == shapes.size
-  claim every i in 0..shapes.size { result[i].strokes.size == shapes[i].strokes.size }
+  claim every i in 0..shapes.size { result[i].follows(shapes[i]) }
 
   pitch = row_pitch(shapes)
   seats = lines.wrap(spans, frailty.room())
@@ -67,7 +68,7 @@ fn set_in_rows(shapes: [Shape], spans: [Span], frailty: Frailty) -> List<Shape> 
 // If tall or leaning letters would reach the edge, the whole note is made a little smaller.
 fn center_on_card(shapes: [Shape], wanted_scale: F64) -> Layout {
   claim result.inks.size == shapes.size
-  claim every i in 0..shapes.size { result.inks[i].strokes.size == shapes[i].strokes.size }
+  claim every i in 0..shapes.size { result.inks[i].follows(shapes[i]) }
 
   box = Bounds.of(shapes.flat_map(shape => shape.strokes))
   card = Vector { x: F64(card_width), y: F64(card_height) }

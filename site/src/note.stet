@@ -7,6 +7,7 @@ import ./join { Link, cuts_neither }
 import ./layout { Layout }
 import ./manner { Manner }
 import ./script { Pick, is_from, lacks, may_follow }
+import ./shape { Shape }
 
 // The longest join, in a sample's units. A line from the baseline to the top of a printed l would
 // be longer, and would make two of them look like an N.
@@ -29,6 +30,8 @@ pub type Note { pub readonly letters: List<Letter>, pub readonly scale: F64 }
   }
   // No letter loses a stroke or gains one.
   claim every letter in @letters { letter.ink.strokes.size == letter.pick.sample.strokes.size }
+  // Nor does it lose any part of one, and the pen enters and leaves where it does in the sample.
+  claim every letter in @letters { letter.ink.follows(Shape.of(letter.pick.sample)) }
 
 pub fn compose(hand: Hand, typed: [Text], manner: Manner, seed: Int) -> Note? {
   // Nothing is written while a sample is missing, and nothing else stops a note.
@@ -58,6 +61,7 @@ fn join_up(picks: [Pick], placed: Layout, manner: Manner) -> Note {
   proved require placed.inks.size == picks.size
   proved require every i in 0..picks.size {
     placed.inks[i].strokes.size == picks[i].sample.strokes.size
+      and placed.inks[i].follows(Shape.of(picks[i].sample))
   }
 
   claim result.letters.size == picks.size

@@ -1,6 +1,6 @@
 import ./curve { Vector }
 import ./edith { ediths_hand }
-import ./fixtures { stroke }
+import ./fixtures { babble, scribbled_hand, stroke }
 import ./hand { Sample }
 import ./ink { to_vector }
 import ./layout { card_height, card_width }
@@ -21,8 +21,16 @@ fn joined_up(note: Note) -> Text {
     .join("")
 }
 
+// This goes by the point that was written nearest the baseline, since a tired letter is flatter.
 fn baseline(letter: Letter, scale: F64) -> F64 {
-  F64(letter.ink.strokes[0][0].y) / scale - F64(letter.pick.sample.strokes[0][0].y)
+  given = Shape.of(letter.pick.sample).strokes.flat_map(line => line)
+  drawn = letter.ink.strokes.flat_map(line => line)
+  var nearest = 0
+  for i, point in given {
+    if point.y.abs() < given[nearest].y.abs() { nearest = i }
+  }
+
+  F64(drawn[nearest].y) / scale - given[nearest].y
 }
 
 // All of the ink is on the card, and each letter is to the right of the last or on a later row.
@@ -31,6 +39,7 @@ fn expect_readable(hand: Hand, message: Str, humanity: Humanity, seed: Int = 1) 
   note = write(hand, message, humanity, seed)
   steepest_slant = if humanity > best_behavior { 0.8 } else { 0.0 }
   inked = note.letters.filter(it => it.pick.sample.is_written())
+  var row_start = 0
   for i, letter in inked {
     box = bounds(letter)
     expect 0.0 < box.left and box.right < F64(card_width)
@@ -40,7 +49,12 @@ fn expect_readable(hand: Hand, message: Str, humanity: Humanity, seed: Int = 1) 
     drop = baseline(letter, note.scale) - baseline(inked[i - 1], note.scale)
     lean = steepest_slant * (box.top + box.bottom - before.top - before.bottom).abs()
     is_farther_right = box.left + box.right + lean > before.left + before.right
-    expect drop > 100.0 or (drop > -100.0 and is_farther_right)
+    if drop.abs() <= 100.0 and is_farther_right { continue }
+
+    // A row sags toward its end, so the next one is measured from its start.
+    expect drop > 0.0
+      and baseline(letter, note.scale) > baseline(inked[row_start], note.scale) + 150.0
+    row_start = i
   }
 }
 
@@ -75,6 +89,17 @@ test "any message reads in order, and stays on the card" (
   pieces = ["the", "Wj", "ff", "minimum", "Ty", ".", "'", "il", " ", " ", "\n", "goodbye, then"]
   message = keys.map(key => pieces[Int(key) % pieces.size]).join("")
   expect_readable(ediths_hand, message, humanity, seed)
+}
+
+test "scribbles of any size read in order too" (seed: u16) {
+  set_time_limit(120s)
+  expect_readable(scribbled_hand(seed), babble(seed, 30), each(0, 12, best_behavior), seed)
+}
+
+test "the rows of one long word stay in order as they sag" {
+  expect_readable(ediths_hand, "the".repeat(183), 94, seed: 0)
+  expect_readable(ediths_hand, each("the", "'").repeat(133), 100, seed: each(0..10))
+  expect_readable(ediths_hand, "'".repeat(400), 100, seed: 6)
 }
 
 test "an apostrophe stays ahead of a wide letter in slanted writing" {

@@ -7,7 +7,7 @@ const widest_letter = 100.0
 const grid = 25.0
 
 pub fn stiffen(letter: Shape, stiffness: F64) -> Shape {
-  claim result.strokes.size == letter.strokes.size
+  claim result.follows(letter)
 
   box = Bounds.of(letter.strokes)
   strokes = letter.strokes.map(stroke => stroke.map(it => it.toward(plotted(it, box), stiffness)))

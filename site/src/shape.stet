@@ -9,6 +9,8 @@ pub data Shape { strokes: List<Curve>, entry: Int = 0, exit: Int = 0 }
 
 pub fn Shape.of(sample: Sample) -> Shape {
   claim result.strokes.size == sample.strokes.size
+  claim every k in 0..sample.strokes.size { result.strokes[k].size >= 1 }
+  claim if sample.is_written() { 0 <= result.entry <= result.exit < sample.strokes.size }
 
   strokes = sample.strokes.map(smoothed)
   longest = strokes.max_by(stroke => curve.length(stroke)) else return Shape { strokes }
@@ -33,7 +35,17 @@ fn is_afterthought(stroke: Curve, longest: Curve) -> Bool {
   is_speck or is_accent or is_crossbar
 }
 
+// A point for each of the other's points, stroke by stroke, with the same entry and exit.
+pub spec fn Shape.follows(self, other: Shape) -> Bool {
+  @entry == other.entry
+    and @exit == other.exit
+    and @strokes.size == other.strokes.size
+    and every k in 0..@strokes.size { @strokes[k].size == other.strokes[k].size }
+}
+
 pub fn Shape.moved(self, offset: Vector) -> Shape {
+  claim result.follows(self)
+
   Shape { ..self, strokes: @strokes.map(stroke => stroke.map(point => point + offset)) }
 }
 

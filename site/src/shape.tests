@@ -29,3 +29,23 @@ test "a lone dot has both ends, and a blank has neither" {
   expect ends([stroke([(9, 0)])]) == "9,0 to 9,0"
   expect ends([]) == "nowhere"
 }
+
+test "smoothing passes through each spot in turn, and keeps near the line between them" (
+  sample: Sample,
+) {
+  for k, line in Shape.of(sample).strokes {
+    spots = sample.strokes[k].map(spot => Vector { x: F64(spot.x), y: F64(spot.y) })
+    expect line[0] == spots[0]
+    var at = 0
+    for j in 1..spots.size {
+      (from, to) = (spots[j - 1], spots[j])
+      while (line[at] - to).length() > 1e-9 {
+        at += 1
+        detour = (line[at] - from).length() + (to - line[at]).length()
+        expect detour < 1.15 * (to - from).length()
+      }
+    }
+
+    expect at == line.size - 1
+  }
+}
