@@ -5,6 +5,7 @@ import ./layout { card_height, card_width }
 import ./note { Letter }
 import ./paths { line_path, nib_width, swell_path }
 import ./pen { FountainPen }
+import ./stationery { Drawing }
 
 pub view Card() {
   <div class="note-card">
@@ -40,10 +41,12 @@ view WetInk(nib: F64) {
 }
 
 view WrittenLetter(letter: Letter, nib: F64) {
+  live drawing = Drawing.of(letter, nib)
+
   <g class="letter" data-symbol={letter.pick.symbol}>
-    if letter.link is :joined(line) { <path class="line join" d={line_path([line])}/> }
-    <path class="line strokes" d={line_path(letter.ink.strokes)}/>
-    <path fill="currentColor" d={swell_path(letter.ink.strokes, nib)}/>
+    if @drawing.join is some(join) { <path class="line join" d={join}/> }
+    <path class="line strokes" d={@drawing.strokes}/>
+    <path class="swells" fill="currentColor" d={@drawing.swells}/>
     if desk.shows_joins { <Workings letter={letter} nib={nib}/> }
   </g>
 }

@@ -18,7 +18,17 @@ pub data Letter { pick: Pick, ink: Ink, link: Link }
 
 // All of a letter's ink, in the order that it's written.
 pub fn Letter.trails(self) -> List<Trail> {
+  claim result == @made_join() + @ink.strokes
+
   if @link is :joined(line) { [line] + @ink.strokes } else { @ink.strokes }
+}
+
+// The line that leads into a letter, if it's joined. One that was refused is no part of the note.
+pub spec fn Letter.made_join(self) -> List<Trail> {
+  match @link {
+    :joined(line) => [line]
+    :blocked(_) | :lifted => []
+  }
 }
 
 pub type Note { pub readonly letters: List<Letter>, pub readonly scale: F64 }

@@ -4,17 +4,41 @@ import math { pi }
 import ./crossing { Point, Trail }
 import ./curve { Curve, Vector }
 import ./ink { to_point, to_vector }
+import ./path_data {
+  Move, draws, moves_along, read_move, read_moves, reads_each_part, reads_each_word,
+}
 
 pub fn nib_width(scale: F64) -> F64 { (7.5 * scale).round_to(1) }
 
-pub fn line_path(trails: [Trail]) -> Text { trails.map(polyline).join(" ") }
+pub fn line_path(trails: [Trail]) -> Text {
+  claim draws(result, trails)
+
+  lines = trails.map(polyline)
+  proof if lines.size >= 1 { reads_each_part(lines) }
+  proof flat_map_same(lines, line => read_moves(line), trails, trail => moves_along(trail))
+  lines.join(" ")
+}
 
 pub fn curve_path(curves: [Curve]) -> Text { line_path(curves.map(it => it.map(to_point))) }
 
 // A lone point needs a line of no length, or its round cap isn't drawn.
 fn polyline(trail: [Point]) -> Text {
-  points = trail.map(point => "{point.x},{point.y}").join(" ")
-  if trail.size == 1 { "M{points} {points}" } else { "M{points}" }
+  require not trail.is_empty()
+  claim read_moves(result) == moves_along(trail)
+
+  words = List.filled_by(max(trail.size, 2), i => word(trail[min(i, trail.size - 1)], i == 0))
+  proof reads_each_word(words)
+  words.join(" ")
+}
+
+fn word(point: Point, is_lifted: Bool) -> Text {
+  claim read_move(result) == Move { is_lifted, x: point.x, y: point.y }
+  claim not result.bytes.has(' ')
+
+  proof int_reads_back(point.x, 0)
+  proof int_reads_back(point.y, 0)
+  proof cut_join(signed_decimal(point.x), ',', signed_decimal(point.y))
+  if is_lifted { "M{point.x},{point.y}" } else { "{point.x},{point.y}" }
 }
 
 // A nib spreads as it's pulled downward, and ink pools where it rests. These are the swellings, to

@@ -18,7 +18,11 @@ pub fn written_so_far(tab: BrowserTab) -> Text {
   List.filled_by(count, i => tab.attribute(css(letter_at(i)), "data-symbol") else "?").join("")
 }
 
-// The path data of a letter's "strokes" or its "join".
+pub fn has_part(tab: BrowserTab, place: Int, part: Str) -> Bool {
+  tab.count(css("{letter_at(place)} .{part}")) > 0
+}
+
+// The path data of a letter's "strokes", its "swells" or its "join".
 pub fn path_of(tab: BrowserTab, place: Int, part: Str = "strokes") -> Text {
   finish(tab)
   tab.attribute(css("{letter_at(place)} .{part}"), "d") else panic("the path has no data")

@@ -1,7 +1,8 @@
 // These are the papers and inks to choose from, and the picture of a whole note on one.
 import markup
 import ./layout { card_height, card_width }
-import ./note { Note }
+import ./note { Letter, Note }
+import ./path_data { draws }
 import ./paths { line_path, nib_width, swell_path }
 
 pub table Stationery | label: Str                         | paper: Literal | ink: Literal {
@@ -12,10 +13,28 @@ pub table Stationery | label: Str                         | paper: Literal | ink
   bare               | "Ink only, for a card of your own" | "none"         | "#17171c"
 }
 
+// One letter as the card on the page shows it, where its join can be picked out in another color.
+pub data Drawing { join: Text?, strokes: Text, swells: Text }
+
+pub fn Drawing.of(letter: Letter, nib: F64) -> Drawing {
+  claim draws(result.strokes, letter.ink.strokes)
+  claim draws(result.join else "", letter.made_join())
+
+  Drawing {
+    join: if letter.link is :joined(line) { line_path([line]) } else { none },
+    strokes: line_path(letter.ink.strokes),
+    swells: swell_path(letter.ink.strokes, nib),
+  }
+}
+
 // Both kinds of file are made from this, so they can't disagree.
 pub data Picture { stationery: Stationery, lines: Text, swells: Text, nib: F64 }
 
 pub fn Picture.of(note: Note, stationery: Stationery) -> Picture {
+  // It has every letter and every join of the note, in the order that they're written, and no more.
+  claim draws(result.lines, note.letters.flat_map(it => it.made_join() + it.ink.strokes))
+  claim result.stationery == stationery
+
   nib = nib_width(note.scale)
   Picture {
     stationery,
