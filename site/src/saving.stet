@@ -2,10 +2,11 @@
 import browser
 import ./desk
 import ./layout { card_height, card_width }
+import ./print_size { dots_per_inch, with_resolution }
 import ./stationery { Picture }
 
-// This is seven inches by five, at 300 dots to the inch.
-const png_width = 2100
+// This is seven inches by five.
+const png_width = 7 * dots_per_inch
 const png_height = png_width * card_height / card_width
 
 pub fn save_svg() {
@@ -19,8 +20,9 @@ pub action save_png() {
   picture = Picture.of(desk.note else return, desk.stationery)
   canvas = OffscreenCanvas(png_width, png_height)
   paint(canvas.get_context("2d") else panic("a new canvas has no 2D context"), picture)
-  png = await canvas.convert_to_blob(type: "image/png")
-  Files.download(File([png], "note.png", type: "image/png"))
+  blob = await canvas.convert_to_blob(type: "image/png")
+  png = (await blob.array_buffer()).list()
+  Files.download(Files.from_bytes("note.png", "image/png", with_resolution(png)))
 }
 
 fn paint(brush: OffscreenCanvasRenderingContext2D, picture: Picture) {

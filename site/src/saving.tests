@@ -1,4 +1,12 @@
 import test_tabs { css, open_tab, becomes_true }
+import ./crossing { Trail }
+import ./curve { Vector }
+import ./edith { ediths_hand }
+import ./ink { to_vector }
+import ./manner { Manner }
+import ./note { compose }
+import ./pixels { decode_png }
+import ./symbols
 import ./reading { finish, has_part, path_of, written_so_far }
 
 with test_tabs
@@ -55,10 +63,96 @@ test "nothing can be saved while a sample is missing" {
 }
 
 test "the card is saved as a PNG that prints at seven inches by five" {
+  set_time_limit(120s)
   tab = open_tab("/")
   tab.click("Save the card")
   expect becomes_true(10s, () => tab.downloads().size == 1)
   file = tab.downloads()[0]
   expect file.name == "note.png" and file.body[1..4] == "PNG".bytes
   expect file.body.be32(16) == 2100 and file.body.be32(20) == 1500
+
+  // That's 300 to the inch, both across and down.
+  expect decode_png(file.body).dots_per_meter == [11_811, 11_811]
+}
+
+// The pixels whose middles are within some reach of the trails. A pixel is 20/3 of the card's
+// units.
+fn pixels_near(trails: [Trail], reach: F64) -> Set<(Int, Int)> {
+  var near = Set<(Int, Int)>()
+  for trail in trails {
+    for j in 0..trail.size {
+      (from, to) = (to_vector(trail[max(j - 1, 0)]) * 0.15, to_vector(trail[j]) * 0.15)
+      for y in pixels_between(from.y, to.y, reach) {
+        for x in pixels_between(from.x, to.x, reach) {
+          middle = Vector { x: F64(x) + 0.5, y: F64(y) + 0.5 }
+          along = (middle - from).dot(to - from) / max((to - from).dot(to - from), 1e-9)
+          if (middle - from.toward(to, along.clamp(0.0, 1.0))).length() <= reach {
+            near.add((x, y))
+          }
+        }
+      }
+    }
+  }
+
+  near
+}
+
+fn pixels_between(a: F64, b: F64, reach: F64) -> List<Int> {
+  first = (min(a, b) - reach).to_int_clamped()
+  List.filled_by((max(a, b) + reach).to_int_clamped() + 1 - first, i => first + i)
+}
+
+// The most that two colors differ by, in red, green, blue or alpha.
+fn difference(a: u32, b: u32) -> Int {
+  [0, 8, 16, 24].map(at => (Int((a >> at) & 0xff) - Int((b >> at) & 0xff)).abs()).max() else 0
+}
+
+test "the PNG has ink along every letter and join, and bare paper everywhere else" {
+  set_time_limit(120s)
+  (label, paper, ink): (Str, u32, u32) = each(
+    ("Gold on midnight", 0x161d38ff, 0xefcf85ff),
+    ("Ink only, for a card of your own", 0x00000000, 0x17171cff),
+  )
+
+  message = "Dear unit,\nhello."
+  tab = open_tab("/")
+  tab.type("Your message", message)
+  tab.click(label)
+  tab.click("Show the joins")
+  tab.click("Save the card")
+  expect becomes_true(10s, () => tab.downloads().size == 1)
+  image = decode_png(tab.downloads()[0].body)
+
+  note = compose(ediths_hand, symbols.split(message), Manner.at(62), 1) else panic("it has no note")
+  expect note.letters.any(it => it.link is :joined(_))
+    and note.letters.any(it => it.link is :blocked(_))
+  trails = note.letters.flat_map(letter => letter.trails())
+
+  // Pixels at a line's edge are blends. Within it, ink over ink may be off by one, and Chromium
+  // leaves a few pixels a little pale, about 5 in 30,000.
+  nib = 7.5 * note.scale * 0.15
+  inked = pixels_near(trails, nib / 2.0 - 1.0)
+  var pale = 0
+  for (x, y) in inked {
+    color = image.color(x, y)
+    expect difference(color, ink) < difference(paper, ink) / 4
+    if difference(color, ink) > 1 { pale += 1 }
+  }
+
+  expect inked.size > 20_000 and pale < inked.size / 1000
+
+  // A swelling is at most twice as wide as the line.
+  allowed = pixels_near(trails, nib + 1.0)
+  var solid = 0
+  for y in 0..image.height {
+    for x in 0..image.width {
+      if image.color(x, y) == paper { continue }
+      expect allowed.has((x, y))
+      if difference(image.color(x, y), ink) <= 1 { solid += 1 }
+    }
+  }
+
+  // The swellings make it more than the lines would cover, but not by much.
+  lined = pixels_near(trails, nib / 2.0).size
+  expect lined < solid < lined * 5 / 4
 }
