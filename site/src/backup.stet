@@ -4,6 +4,7 @@ import uploads
 import widgets/toasts
 import ./copybook
 import ./hand { Hand }
+import ./symbols { is_writable }
 
 pub view Backup() {
   <button disabled={copybook.own.is_empty()} on.click={back_up()}>"Back up my hand"</button>
@@ -27,8 +28,18 @@ action restore(file: File) {
   hand = json.try_decode<Hand>(text else "")
     else return toasts.show("That file couldn’t be read as a backup of a hand.", kind: :error)
 
-  match copybook.absorb(hand) {
-    0 => toasts.show("Nothing was added. You have those samples already, or their boxes are full.")
-    added => toasts.show("Added {added.with_noun("sample", "samples")}.", kind: :success)
+  added = copybook.absorb(hand)
+  strays = hand.sheets.keys().sum(key => if is_writable(key) { 0 } else { hand.samples(key).size })
+  if added > 0 {
+    toasts.show("Added {added.with_noun("sample", "samples")}.", kind: :success)
+  } else if strays > 0 {
+    toasts.show("Nothing was added.")
+  } else {
+    toasts.show("Nothing was added. You have those samples already, or their boxes are full.")
+  }
+
+  if strays > 0 {
+    count = strays.with_noun("sample that wasn’t", "samples that weren’t")
+    toasts.show("Left out {count} of one visible character.", kind: :warning)
   }
 }

@@ -1,4 +1,6 @@
+import json
 import test_tabs { BrowserTab, becomes_true, css, open_tab }
+import ./fixtures { hand_of, slash }
 import ./reading { draw }
 
 with test_tabs
@@ -26,5 +28,33 @@ test "a backup carries a hand to another device, and loading it twice adds nothi
 test "some other file is refused" {
   tab = open_tab("/")
   load(tab, each("", `{"name": "Edith"}`), "That file couldn’t be read as a backup of a hand.")
+  expect tab.is_disabled("Back up my hand")
+}
+
+test "samples that aren't of one visible character are left out, and get no tile" {
+  var hand = hand_of("")
+  for key in ["hello", " ", ""] { _ = hand.add(key, slash(60)) }
+  tab = open_tab("/")
+  tiles = tab.count(css(".tile"))
+  load(tab, json.encode(hand), "Left out 3 samples that weren’t of one visible character.")
+  expect tab.is_visible("Nothing was added.") and tab.is_disabled("Back up my hand")
+  expect tab.count(css(".tile")) == tiles
+
+  _ = hand.add("e\u{301}", slash(60))
+  load(tab, json.encode(hand), "Added 1 sample.")
+  expect tab.is_visible("e\u{301}: 1 sample") and tab.count(css(".tile")) == tiles + 1
+}
+
+test "a backup with a stroke, a sheet or a spot that the page couldn't have made is refused" {
+  good = json.encode(hand_of("a"))
+  (part, damage) = each(
+    (`[{"x":0,"y":0},{"x":60,"y":-100}]`, "[]"),
+    (`,{"strokes":[]}]`, "]"),
+    (`"x":60`, `"x":361`),
+  )
+
+  expect good.contains(part)
+  tab = open_tab("/")
+  load(tab, good.replace(part, damage), "That file couldn’t be read as a backup of a hand.")
   expect tab.is_disabled("Back up my hand")
 }

@@ -30,6 +30,15 @@ fn parse_spot(text: Str) -> Spot {
 
 // Edith's hand, with your samples for any characters that she never wrote.
 pub fn borrow(own: Hand) -> Hand {
+  claim every symbol: Text {
+    result.sheets.get(symbol)
+      == if ediths_hand.sheets.has(symbol) {
+        ediths_hand.sheets.get(symbol)
+      } else {
+        own.sheets.get(symbol)
+      }
+  }
+
   var hand = own
   for symbol, sheet in ediths_hand.sheets { hand.sheets[symbol] = sheet }
   hand

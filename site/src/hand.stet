@@ -1,5 +1,6 @@
 // A hand is all the samples that one person has written.
 import json { Json }
+import ./symbols { is_writable }
 
 // Samples are measured from the baseline, with y pointing down. These are the other guidelines.
 pub const ascender_line = -200
@@ -77,6 +78,14 @@ pub fn Hand.is_empty(self) -> Bool { not @sheets.any((symbol, _) => @knows(symbo
 
 // Puts a sample in the first empty box. Returns false if there's no room, or it's there already.
 pub fn Hand.add(edit self, symbol: Str, sample: Sample) -> Bool {
+  claim if not result { identical(self, old self) }
+  claim every other: Text {
+    other == symbol or @sheets.get(other) == (old @sheets).get(other)
+  }
+
+  claim only_fills((old self).sheet(symbol), @sheet(symbol), [sample])
+  claim @sheet(symbol).has_all_that_fit([sample])
+
   var sheet = @sheet(symbol)
   if sheet.boxes.has(sample) { return false }
   free = sheet.boxes.find_where(other => not other.is_written()) else return false
@@ -85,13 +94,62 @@ pub fn Hand.add(edit self, symbol: Str, sample: Sample) -> Bool {
   true
 }
 
+// Each box is as it was, or else was empty and now has one of the offered samples.
+spec fn only_fills(before: Sheet, after: Sheet, offered: [Sample]) -> Bool {
+  every box in 0..boxes_per_sheet {
+    after.boxes[box] == before.boxes[box]
+      or (not before.boxes[box].is_written() and offered.has(after.boxes[box]))
+  }
+}
+
+spec fn Sheet.has_all_that_fit(self, samples: [Sample]) -> Bool {
+  samples.all(sample => @boxes.has(sample)) or @boxes.all(box => box.is_written())
+}
+
 // Adds as many of another hand's samples as there's room for, and returns how many that was.
 pub fn Hand.absorb(edit self, other: Hand) -> Int {
+  // No sample of yours is lost or changed, and none goes to the wrong character.
+  claim every symbol: Text {
+    only_fills((old self).sheet(symbol), @sheet(symbol), other.sheet(symbol).boxes)
+  }
+
+  // Nothing is kept that isn't of one visible character.
+  claim every symbol: Text {
+    is_writable(symbol) or @sheets.get(symbol) == (old @sheets).get(symbol)
+  }
+
+  // All the rest is taken, as far as there's room.
+  claim every symbol in other.sheets.keys() {
+    if is_writable(symbol) { @sheet(symbol).has_all_that_fit(other.samples(symbol)) }
+  }
+
   var added = 0
-  for symbol, _ in other.sheets {
-    for sample in other.samples(symbol) {
-      if @add(symbol, sample) { added += 1 }
+  keys = other.sheets.keys()
+  for at, symbol in keys {
+    invariant every done in keys[..at] {
+      if is_writable(done) { @sheet(done).has_all_that_fit(other.samples(done)) }
     }
+
+    if is_writable(symbol) { added += @add_all(symbol, other.samples(symbol)) }
+  }
+
+  added
+}
+
+fn Hand.add_all(edit self, symbol: Str, samples: [Sample]) -> Int {
+  proved require samples.all(sample => sample.is_written())
+  claim every other: Text {
+    other == symbol or @sheets.get(other) == (old @sheets).get(other)
+  }
+
+  claim only_fills((old self).sheet(symbol), @sheet(symbol), samples)
+  claim @sheet(symbol).has_all_that_fit(samples)
+
+  var added = 0
+  for at, sample in samples {
+    invariant @sheet(symbol).has_all_that_fit(samples[..at])
+
+    if @add(symbol, sample) { added += 1 }
   }
 
   added

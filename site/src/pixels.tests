@@ -48,7 +48,8 @@ fn unfilter(rows: [u8], stride: Int) -> List<u8> {
         1 => left
         2 => up
         3 => (left + up) / 2
-        else => paeth(left, up, if x >= 4 and y > 0 { Int(bytes[bytes.size - stride - 4]) } else { 0 })
+        else =>
+          paeth(left, up, if x >= 4 and y > 0 { Int(bytes[bytes.size - stride - 4]) } else { 0 })
       }
 
       bytes.push(u8.wrap(guess + rows[start + 1 + x]))

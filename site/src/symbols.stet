@@ -11,6 +11,9 @@ pub fn split(message: Str) -> List<Text> {
 // Spaces, line breaks and invisible characters leave no ink, so nobody is asked to write them.
 pub fn needs_ink(symbol: Str) -> Bool { unicode.trim(symbol).char_list().any(is_visible) }
 
+// Whether a note could ever ask for a sample of this text.
+pub fn is_writable(text: Str) -> Bool { split(text).size == 1 and needs_ink(text) }
+
 fn is_visible(character: Char) -> Bool {
   is_control = character is '\u{0}'..='\u{1f}' | '\u{7f}'..='\u{9f}'
   not is_control and not unicode.is_default_ignorable(character)
