@@ -1,5 +1,5 @@
 // This shows every character of your hand, each as a tile that opens its sheet.
-import ./backup { Backup }
+import ./backup { Backup, UnsavedWarning }
 import ./copybook
 import ./desk
 import ./hand { Hand, Sample, boxes_per_sheet }
@@ -38,6 +38,7 @@ pub view Alphabet() {
         }
       </div>
     </header>
+    if copybook.lesson is none { <UnsavedWarning/> }
     for group in Group.all { <Tiles group={group}/> }
   </section>
 }

@@ -17,6 +17,20 @@ pub view Backup() {
   </uploads.FileButton>
 }
 
+// This stays for as long as there are samples that a reload would lose.
+pub view UnsavedWarning() {
+  if copybook.is_unsaved {
+    <div class="unsaved" role="alert">
+      <p>
+        <strong>"Your latest samples aren’t saved."</strong>
+        " They’ll be gone when you leave this page. The browser’s storage may be full."
+      </p>
+      <button on.click={back_up()}>"Back them up"</button>
+      <button on.click={copybook.save_again()}>"Try again"</button>
+    </div>
+  }
+}
+
 fn back_up() {
   Files.download(Files.from_bytes("my-hand.json", "application/json", json.encode(copybook.own)))
 }

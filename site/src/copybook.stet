@@ -10,8 +10,18 @@ pub data Lesson { symbols: List<Text>, at: Int } where 0 <= at < symbols.size
 pub fn Lesson.symbol(self) -> Str { @symbols[@at] }
 pub fn Lesson.is_at_end(self) -> Bool { @at == @symbols.size - 1 }
 
-live saved = storage.slot("hand", Hand(), area: :unsent, on.outside_change: @history.clear())
+live saved = storage.slot(
+  "hand",
+  Hand(),
+  area: :unsent,
+  shows_notice: false,
+  on.outside_change: @history.clear(),
+)
+
 pub live own = @saved.value
+
+// The hand still works when storage is full or refused, but only until the page is left.
+pub live is_unsaved = @saved.has_failed
 
 pub var lesson: Lesson? = none
 
@@ -47,6 +57,11 @@ pub fn take_back(symbol: Str) {
 }
 
 fn save(symbol: Str, sheet: Sheet) { @saved.change(it => it.sheets[symbol] = sheet) }
+
+// Any save includes the changes that failed before it.
+pub fn save_again() {
+  @saved.change(_ => {})
+}
 
 pub fn absorb(other: Hand) -> Int {
   @history.clear()

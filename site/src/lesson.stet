@@ -2,6 +2,7 @@
 import icons { Icon }
 import unicode
 import widgets/dialog
+import ./backup { UnsavedWarning }
 import ./copybook { Lesson }
 import ./hand { BoxIndex, boxes_per_sheet }
 import ./pad { Pad }
@@ -30,6 +31,7 @@ pub view LessonDialog(lesson: Lesson, on.close) {
         <span class="enters">"Pen enters"</span><span class="leaves">"Pen leaves"</span>
       </p>
     </div>
+    <UnsavedWarning/>
     <Steps lesson={lesson} on.finish={on.close()}/>
   </dialog.AlertDialog>
 }

@@ -1,0 +1,77 @@
+import json
+import test_tabs { BrowserTab, becomes_true, css, open_tab, wait }
+import ./fixtures { hand_of }
+import ./reading { draw, written }
+
+with test_tabs
+
+const warning = "Your latest samples aren’t saved."
+
+// The a is saved, and then storage fills up before the b is written. The lesson is left open.
+fn write_past_the_limit() -> BrowserTab {
+  tab = open_tab("/")
+  tab.set_reduced_motion(true)
+  tab.click("a: 0 samples")
+  draw(tab, 1, [(150, -100), (150, 0)])
+  expect not tab.is_visible(warning)
+  tab.set_storage_full(true)
+  tab.click("Next")
+  draw(tab, 1, [(150, -200), (150, 0)])
+  tab
+}
+
+test "a sample that couldn't be saved is warned of until the reload that loses it" {
+  set_time_limit(120s)
+  tab = write_past_the_limit()
+  expect tab.has_text(css("dialog .unsaved"), warning)
+  tab.click("Close")
+  tab.type("Your message", "ab")
+  tab.click("My own")
+  wait(1m)
+  expect tab.is_visible(warning) and tab.is_visible("b: 1 sample") and written(tab) == "ab"
+  tab.reload()
+  expect tab.is_visible("a: 1 sample") and tab.is_visible("b: 0 samples")
+  expect not tab.is_visible(warning)
+}
+
+test "the warning's backup has the samples that couldn't be saved" {
+  set_time_limit(120s)
+  tab = write_past_the_limit()
+  tab.click("Back them up")
+  hand = json.try_decode<Hand>(tab.downloads()[0].text()) else panic("it isn't a backup")
+  expect hand.knows("a") and hand.knows("b")
+}
+
+test "once there's room, trying again or another stroke saves them all" {
+  set_time_limit(120s)
+  tab = write_past_the_limit()
+  tab.click("Try again")
+  expect tab.is_visible(warning)
+  tab.set_storage_full(false)
+  tab.click("Next")
+  each(tab.click("Try again"), draw(tab, 1, [(150, 0)]))
+  expect not tab.is_visible(warning)
+  tab.reload()
+  expect tab.is_visible("a: 1 sample") and tab.is_visible("b: 1 sample")
+}
+
+test "a backup that's added while storage is full is warned of too" {
+  tab = open_tab("/")
+  tab.set_storage_full(true)
+  tab.add_file("hand.json", "application/json", json.encode(hand_of("a")))
+  tab.type(css("input[type=file]"), "hand.json")
+  expect becomes_true(2s, () => tab.is_visible("a: 1 sample"))
+  expect tab.is_visible(warning)
+}
+
+test "an unsaved sample and another tab's save don't erase each other" {
+  set_time_limit(120s)
+  tab = write_past_the_limit()
+  tab.click("Close")
+  tab.set_storage_full(false)
+  tab.store(:unsent, "hand", json.encode(hand_of("ac")))
+  tab.click("Try again")
+  expect tab.is_visible("b: 1 sample") and tab.is_visible(warning)
+  tab.reload()
+  expect tab.is_visible("c: 1 sample")
+}
