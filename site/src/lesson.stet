@@ -6,6 +6,7 @@ import ./backup { UnsavedWarning }
 import ./copybook { Lesson }
 import ./hand { BoxIndex, boxes_per_sheet }
 import ./pad { Pad }
+import ./tracing { Tracing }
 
 pub view LessonDialog(lesson: Lesson, on.close) {
   <dialog.AlertDialog
@@ -25,12 +26,7 @@ pub view LessonDialog(lesson: Lesson, on.close) {
       "Sit it on the red line, with small letters filling the blue band. "
       "One sample will do, but two or three look more like you."
     </p>
-    <div class="boxes" key={lesson.symbol()}>
-      for box in 0..boxes_per_sheet { <SampleBox symbol={lesson.symbol()} box={box}/> }
-      <p class="legend">
-        <span class="enters">"Pen enters"</span><span class="leaves">"Pen leaves"</span>
-      </p>
-    </div>
+    <Boxes key={lesson.symbol()} symbol={lesson.symbol()}/>
     <UnsavedWarning/>
     <Steps lesson={lesson} on.finish={on.close()}/>
   </dialog.AlertDialog>
@@ -44,13 +40,27 @@ fn introduction(symbol: Str) -> Text {
   if characters.any(unicode.is_digit) { "the digit " } else { "the sign " }
 }
 
-view SampleBox(symbol: Str, box: BoxIndex) {
+view Boxes(symbol: Str) {
+  var tracing: Tracing? = none
+
+  <div class="boxes">
+    for box in 0..boxes_per_sheet {
+      <SampleBox symbol={symbol} box={box} tracing={edit @tracing}/>
+    }
+    <p class="legend">
+      <span class="enters">"Pen enters"</span><span class="leaves">"Pen leaves"</span>
+    </p>
+  </div>
+}
+
+view SampleBox(symbol: Str, box: BoxIndex, edit tracing: Tracing?) {
   live sample = copybook.own.sheet(symbol).boxes[box]
 
   <div class="box">
     <Pad
       sample={@sample}
-      label="Sample {box + 1}"
+      box={box}
+      tracing={edit @tracing}
       on.stroke={copybook.add_stroke(symbol, box, value)}
     />
     <button

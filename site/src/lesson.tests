@@ -73,3 +73,50 @@ test "two tabs can write on one sheet, and Undo doesn't erase the other's work" 
   expect ink_in(first, 1) == "M100,0 100,0" and ink_in(first, 2) == "M200,0 200,0"
   expect first.is_disabled("Undo")
 }
+
+// A test has no stylus, but the page tells only fingers from the rest, so the mouse stands in.
+test "a stylus takes over from a resting palm, in its own box or the next" {
+  set_time_limit(120s)
+  tab = open_sheet("a")
+  tab.finger_down(pad(each(1, 2)), 300.0, 100.0)
+  expect tab.count(css(".wet")) == 1
+  draw(tab, 1, [(150, -16), (150, 0)])
+  draw(tab, 1, [(150, -150)])
+  tab.finger_up()
+  expect ink_in(tab, 1) == "M150,-16 150,-8 150,0 M150,-150 150,-150" and ink_in(tab, 2) == ""
+  expect tab.count(css(".wet")) == 0
+}
+
+test "a palm that lands, slides and lifts doesn't disturb the stylus" {
+  set_time_limit(120s)
+  tab = open_sheet("a")
+  palm = pad(each(1, 2))
+  tab.point_at(pad(1), 150.0, -16.0)
+  tab.pointer_down()
+  tab.finger_down(palm, 300.0, 100.0)
+  tab.finger_move(palm, 250.0, 100.0)
+  each(tab.finger_up(), tab.cancel_touch())
+  tab.point_at(pad(1), 150.0, 0.0)
+  tab.pointer_up()
+  expect ink_in(tab, 1) == "M150,-16 150,-8 150,0" and ink_in(tab, 2) == ""
+}
+
+test "a stroke that runs into the next box stops at the edge of its own" {
+  tab = open_sheet("a")
+  tab.finger_down(pad(1), 345.0, 0.0)
+  tab.finger_move(pad(2), 100.0, 0.0)
+  tab.finger_up()
+  tab.finger_down(pad(2), 100.0, 0.0)
+  tab.finger_up()
+  expect ink_in(tab, 1).ends_with(" 360,0") and ink_in(tab, 2) == "M100,0 100,0"
+}
+
+test "a finger that's down when the sheet is turned doesn't block the next sheet" {
+  tab = open_sheet("a")
+  tab.finger_down(pad(1), 200.0, 0.0)
+  tab.press_in("Next", "enter")
+  tab.finger_up()
+  tab.finger_down(pad(1), 100.0, 0.0)
+  tab.finger_up()
+  expect tab.is_visible("2 of 26") and ink_in(tab, 1) == "M100,0 100,0"
+}

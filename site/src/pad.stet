@@ -1,18 +1,17 @@
 // A pad is one box with guidelines, in which to write a sample.
 import ./hand {
-  Sample, Spot, Stroke, ascender_line, box_bottom, box_top, box_width, descender_line, waist_line,
+  BoxIndex, Sample, Spot, Stroke, ascender_line, box_bottom, box_top, box_width, descender_line, waist_line,
 }
 import ./paths { curve_path }
 import ./shape { Shape, smoothed }
 import ./tracing { Tracing, spot_at }
 
-pub view Pad(sample: Sample, label: Str, on.stroke: Stroke) {
-  var tracing: Tracing? = none
-
+// A sheet's pads share one tracing, since a palm often rests on the box beside the stylus.
+pub view Pad(sample: Sample, box: BoxIndex, edit tracing: Tracing?, on.stroke: Stroke) {
   fn press(event: PointerEvent) {
     // A second finger is ignored, but a stylus takes over from a resting palm.
     if event.button != 0 or (@tracing is not none and event.touch) { return }
-    @tracing = Tracing { pointer: event.id, spots: [spot_under(event)] }
+    @tracing = Tracing { pointer: event.id, box, spots: [spot_under(event)] }
   }
 
   fn drag(event: PointerEvent) {
@@ -31,7 +30,7 @@ pub view Pad(sample: Sample, label: Str, on.stroke: Stroke) {
     class="pad"
     viewBox="0 {box_top} {box_width} {box_bottom - box_top}"
     role="img"
-    aria-label={label}
+    aria-label="Sample {box + 1}"
     on.pointerdown={press(event)}
     on.pointermove={drag(event)}
     on.pointerup={lift(event)}
@@ -39,7 +38,7 @@ pub view Pad(sample: Sample, label: Str, on.stroke: Stroke) {
   >
     <Guidelines/>
     <Followed letter={Shape.of(sample)}/>
-    if @tracing is some(held) {
+    if @tracing is some(held) and held.box == box {
       <path class="line wet" d={curve_path([smoothed(held.spots)])}/>
     }
   </svg>

@@ -1,10 +1,10 @@
 // A tracing is a stroke whose pen is still on the paper.
-import ./hand { Spot, Stroke, box_bottom, box_top, box_width }
+import ./hand { BoxIndex, Spot, Stroke, box_bottom, box_top, box_width }
 
 // Smaller moves than this are mostly jitter, and would use up storage.
 const smallest_move = 9
 
-pub data Tracing { pointer: Int, spots: Stroke }
+pub data Tracing { pointer: Int, box: BoxIndex, spots: Stroke }
 
 pub fn Tracing.move_to(edit self, spot: Spot) {
   if @is_away_from(spot, smallest_move) { @spots.push(spot) }
