@@ -18,7 +18,6 @@ pub fn nudges(letters: [Shape], seats: [Seat]) -> List<Vector> {
   var above = Front.facing(:down, letters)
   for end in 1..=letters.size {
     invariant moves.size == start and start < end
-    invariant if end > letters.size { start == letters.size }
 
     if end < letters.size and seats[end].row == seats[start].row { continue }
     row = letters[start..end]

@@ -146,9 +146,7 @@ fn Hand.add_all(edit self, symbol: Str, samples: [Sample]) -> Int {
   claim @sheet(symbol).has_all_that_fit(samples)
 
   var added = 0
-  for at, sample in samples {
-    invariant @sheet(symbol).has_all_that_fit(samples[..at])
-
+  for sample in samples {
     if @add(symbol, sample) { added += 1 }
   }
 

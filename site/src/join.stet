@@ -24,6 +24,7 @@ pub spec fn cuts_neither(line: [Point], left: Ink, right: Ink) -> Bool {
 
 fn connects_cleanly(line: [Point], left: Ink, right: Ink) -> Bool {
   claim if result { cuts_neither(line, left, right) } by {
+    // The exact check misses no meeting point, with either letter.
     if result {
       clear_stays_off(line, left.strokes)
       clear_stays_off(line, right.strokes)

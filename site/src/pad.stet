@@ -1,6 +1,7 @@
 // A pad is one box with guidelines, in which to write a sample.
 import ./hand {
-  BoxIndex, Sample, Spot, Stroke, ascender_line, box_bottom, box_top, box_width, descender_line, waist_line,
+  BoxIndex, Sample, Spot, Stroke, ascender_line, box_bottom, box_top, box_width, descender_line,
+  waist_line,
 }
 import ./paths { curve_path }
 import ./shape { Shape, smoothed }

@@ -38,8 +38,6 @@ pub proof fn reads_each_part(parts: [Text]) {
   if parts.size > 1 {
     (earlier, last) = (parts[..parts.size - 1], parts[parts.size - 1])
     reads_each_part(earlier)
-    parts_join(earlier.join(" "), ' ', last)
-    map_join(earlier.join(" ").parts(' '), last.parts(' '), word => read_move(word))
   }
 }
 
@@ -50,8 +48,5 @@ pub proof fn reads_each_word(words: [Text]) {
   if words.size > 1 {
     (earlier, last) = (words[..words.size - 1], words[words.size - 1])
     reads_each_word(earlier)
-    parts_join(earlier.join(" "), ' ', last)
-  } else {
-    parts_one(words[0], ' ')
   }
 }

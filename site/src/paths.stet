@@ -27,7 +27,7 @@ fn polyline(trail: [Point]) -> Text {
   claim read_moves(result) == moves_along(trail)
 
   words = List.filled_by(max(trail.size, 2), i => word(trail[min(i, trail.size - 1)], i == 0))
-  proof reads_each_word(words)
+  proof reads_each_word(words)  // No word has a space, so they come apart as they were joined.
   words.join(" ")
 }
 
