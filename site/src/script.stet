@@ -10,6 +10,7 @@ pub data Pick { symbol: Text, choice: Int = 0, sample: Sample = Sample {} }
 pub fn missing(hand: Hand, typed: [Text]) -> List<Text> {
   claim every symbol in typed { result.has(symbol) == lacks(hand, symbol) }
   claim every symbol in result { typed.has(symbol) }
+  claim every later in 0..result.size { not result[..later].has(result[later]) }
 
   var wanted = List<Text>()
   for symbol in typed {
