@@ -33,6 +33,7 @@ test "a message that's too long is refused, and not cut short" {
   tab.paste("Your message", "s")
   expect tab.is_visible("Take out 1 character, and it will fit.")
   expect written(tab) == ""
+  expect tab.is_disabled("Save the card") and tab.is_disabled("Save as SVG")
 }
 
 test "a reload brings back the same note" {

@@ -162,3 +162,23 @@ test "a hopeless hand crams more into a row, and is flatter by the end of the no
   heights = hopeless.letters.map(it => bounds(it).height().to_int_clamped())
   expect heights[200..].sum() * 100 < heights[..40].sum() * 85
 }
+
+test "a space is wider than the gaps within a word, and a line break starts a row" (
+  humanity: Humanity,
+  seed: u8,
+) {
+  note = write(ediths_hand, "nn nn\nn", humanity, seed)
+  boxes = note.letters.map(bounds)
+  within = max(boxes[1].left - boxes[0].right, boxes[4].left - boxes[3].right)
+  expect boxes[3].left - boxes[1].right > within + 30.0 * note.scale
+  expect boxes[6].top > boxes[0].bottom and boxes[6].left < boxes[1].left
+}
+
+test "turning the dial brings in a letter's other samples" {
+  message = "an ".repeat(30)
+  others = [0, best_behavior, 100].map(humanity => {
+    write(ediths_hand, message, humanity).letters.count(letter => letter.pick.choice != 0)
+  })
+
+  expect others[0] == 0 and 0 < others[1] < others[2]
+}
