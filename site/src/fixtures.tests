@@ -1,7 +1,10 @@
 // These are small samples and hands for the other tests to use.
 import random
 import ./crossing { Point, Trail }
+import ./curve { Vector }
+import ./edith { ediths_hand }
 import ./hand { Hand, Sample, Spot, Stroke, box_bottom, box_top, box_width }
+import ./ink { to_vector }
 
 pub fn stroke(places: [(Int, Int)]) -> Stroke { places.map(((x, y)) => Spot { x, y }) }
 
@@ -59,4 +62,31 @@ pub fn babble(seed: Int, length: Int) -> Text {
   var rng = random.stream(seed, 1)
   keys = "abcdefabcdefabcdefabcdefabcdefabcdef      \n"
   List.filled_by(length, _ => "{Char(keys[rng.below(keys.size)])}").join("")
+}
+
+// Words made of all that Edith can write, with more small letters than the rest.
+pub fn jumble(seed: Int, length: Int) -> Text {
+  var rng = random.new(seed)
+  keys = ediths_hand.sheets.keys()
+  List
+    .filled_by(length, _ => {
+      if rng.below(6) == 0 { return " " }
+      among = if rng.below(2) == 0 { 26 } else { keys.size }
+      keys[rng.below(among)]
+    })
+    .join("")
+}
+
+// How far a place is from the nearest of some lines.
+pub fn distance(place: Vector, lines: [Trail]) -> F64 {
+  var nearest = F64.infinity()
+  for line in lines {
+    for j in 0..line.size {
+      (from, to) = (to_vector(line[max(j - 1, 0)]), to_vector(line[j]))
+      along = (place - from).dot(to - from) / max((to - from).dot(to - from), 1.0)
+      nearest = min(nearest, (place - from.toward(to, along.clamp(0.0, 1.0))).length())
+    }
+  }
+
+  nearest
 }

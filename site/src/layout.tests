@@ -1,7 +1,6 @@
-import random
-import ./crossing { Point, is_clear }
+import ./crossing { is_clear }
 import ./edith { ediths_hand }
-import ./fixtures { babble, scribbled_hand, stroke }
+import ./fixtures { babble, distance, jumble, scribbled_hand, stroke }
 import ./hand { Hand, Sample }
 import ./ink { to_vector }
 import ./manner { Humanity, best_behavior }
@@ -18,37 +17,10 @@ fn place(hand: Hand, message: Str, humanity: Humanity, seed: Int) -> (List<Pick>
   (picks, lay_out(picks, manner, seed))
 }
 
-// Words made of all that Edith can write, with more small letters than the rest.
-fn jumble(seed: Int, length: Int) -> Text {
-  var rng = random.new(seed)
-  keys = ediths_hand.sheets.keys()
-  List
-    .filled_by(length, _ => {
-      if rng.below(6) == 0 { return " " }
-      among = if rng.below(2) == 0 { 26 } else { keys.size }
-      keys[rng.below(among)]
-    })
-    .join("")
-}
-
 fn bounds(ink: Ink) -> Bounds { Bounds.of(ink.strokes.map(it => it.map(to_vector))) }
 
 fn gap(a: Bounds, b: Bounds) -> F64 {
   max(max(a.left - b.right, b.left - a.right), max(a.top - b.bottom, b.top - a.bottom))
-}
-
-// How far a point is from the nearest of a letter's lines.
-fn distance(point: Point, ink: Ink) -> F64 {
-  var nearest = F64.infinity()
-  for line in ink.strokes {
-    for j in 0..line.size {
-      (from, to) = (to_vector(line[max(j - 1, 0)]), to_vector(line[j]))
-      along = (to_vector(point) - from).dot(to - from) / max((to - from).dot(to - from), 1.0)
-      nearest = min(nearest, (to_vector(point) - from.toward(to, along.clamp(0.0, 1.0))).length())
-    }
-  }
-
-  nearest
 }
 
 // Every letter is on the card, and the pen's width away from every other letter, in any row.
@@ -66,7 +38,8 @@ fn expect_apart(hand: Hand, message: Str, humanity: Humanity, seed: Int) {
         for k, point in line {
           piece = [line[max(k - 1, 0)], point]
           if gap(Bounds.of([piece.map(to_vector)]), b) > nib { continue }
-          expect is_clear(piece, inks[j].strokes) and distance(point, inks[j]) > nib - rounding
+          expect is_clear(piece, inks[j].strokes)
+          expect distance(to_vector(point), inks[j].strokes) > nib - rounding
         }
       }
     }

@@ -1,10 +1,11 @@
 import ./curve { Vector }
 import ./edith { ediths_hand }
-import ./fixtures { babble, scribbled_hand, stroke }
+import ./fixtures { babble, distance, scribbled_hand, stroke }
 import ./hand { Sample }
 import ./ink { to_vector }
 import ./layout { card_height, card_width }
 import ./manner { Humanity, best_behavior }
+import ./paths { nib_width }
 import ./shape { Bounds }
 import ./symbols
 
@@ -66,6 +67,13 @@ test "joins begin once the dial is past 12" {
   humanity = each(0..=100)
   expect Manner.at(humanity).joins_up() == (humanity > 12)
   expect joined_up(write(ediths_hand, "in", humanity)) == if humanity > 12 { "i~n" } else { "in" }
+}
+
+test "a join doesn't run through the tip of a t's crossbar" {
+  note = write(ediths_hand, each("bt", "ot", "vt"), 13)
+  t = note.letters[1]
+  joins = t.trails().filter(line => not t.ink.strokes.has(line))
+  expect t.ink.strokes[1].all(point => distance(to_vector(point), joins) > nib_width(note.scale))
 }
 
 test "a robot joins nothing, and keeps its columns straight" {
