@@ -1,6 +1,6 @@
 import ./curve { Vector }
 import ./edith { ediths_hand }
-import ./fixtures { babble, distance, scribbled_hand, stroke }
+import ./fixtures { babble, distance, jumble, scribbled_hand, stroke }
 import ./hand { Sample }
 import ./ink { to_vector }
 import ./layout { card_height, card_width }
@@ -74,6 +74,42 @@ test "a join doesn't run through the tip of a t's crossbar" {
   t = note.letters[1]
   joins = t.trails().filter(line => not t.ink.strokes.has(line))
   expect t.ink.strokes[1].all(point => distance(to_vector(point), joins) > nib_width(note.scale))
+}
+
+// Once a line has come clear of a letter, it stays a pen's width away. That keeps its middle out of
+// all of the letter's ink, even a dot or a swelling.
+fn expect_stays_clear(line: Trail, letter: Letter, nib: F64) {
+  var is_clear = false
+  for i in 1..line.size {
+    for step in 0..=8 {
+      place = to_vector(line[i - 1]).toward(to_vector(line[i]), F64(step) / 8.0)
+      gap = distance(place, letter.ink.strokes)
+      if is_clear { expect gap >= nib }
+      if gap > 1.25 * nib { is_clear = true }
+    }
+  }
+}
+
+fn expect_clean_joins(note: Note) {
+  nib = nib_width(note.scale)
+  for i, letter in note.letters {
+    :joined(line) = letter.link else continue
+    expect_stays_clear(line, note.letters[i - 1], nib)
+    expect_stays_clear(line.reversed(), letter, nib)
+  }
+}
+
+test "a join's ink only touches Edith's letters where it flows out of one and into the next" (
+  humanity: Humanity,
+  seed: u16,
+) {
+  set_time_limit(120s)
+  expect_clean_joins(write(ediths_hand, jumble(seed, 60), humanity, seed))
+}
+
+test "nor does it touch a scribble anywhere else" (humanity: Humanity, seed: u16) {
+  set_time_limit(120s)
+  expect_clean_joins(write(scribbled_hand(seed), babble(seed, 30), humanity, seed))
 }
 
 test "a robot joins nothing, and keeps its columns straight" {
