@@ -1,7 +1,8 @@
 // This looks for a line from where the pen leaves one letter to where it enters the next. The
-// curves are only proposals, and the exact check in crossing.stet decides.
+// curves are only proposals, and the checks in crossing.stet and grazing.stet decide.
 import ./crossing { Point, Trail, clear_stays_off, is_clear, stays_off }
 import ./curve { Arc, Vector }
+import ./grazing { grazes }
 import ./ink { Ink, to_point, to_vector }
 
 const pieces_in_a_join = 12
@@ -39,7 +40,7 @@ fn connects_cleanly(line: [Point], left: Ink, right: Ink) -> Bool {
 }
 
 // A pen doesn't go backward to join on, or farther than `reach`.
-pub fn link(left: Ink, right: Ink, reach: F64) -> Link {
+pub fn link(left: Ink, right: Ink, reach: F64, nib: F64) -> Link {
   claim if result is :joined(line) { cuts_neither(line, left, right) }
 
   (some(exit), some(entry)) = (left.exit_point(), right.entry_point()) else return :lifted
@@ -50,7 +51,9 @@ pub fn link(left: Ink, right: Ink, reach: F64) -> Link {
   for arc in arcs {
     line =
       List.filled_by(pieces_in_a_join + 1, i => to_point(arc.at(F64(i) / F64(pieces_in_a_join))))
-    if connects_cleanly(line, left, right) { return :joined(line) }
+    if not connects_cleanly(line, left, right) { continue }
+    if grazes(line, left.strokes, nib) or grazes(line.reversed(), right.strokes, nib) { continue }
+    return :joined(line)
   }
 
   :blocked([exit, entry])

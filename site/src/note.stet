@@ -6,6 +6,7 @@ import ./ink { Ink }
 import ./join { Link, cuts_neither }
 import ./layout { Layout }
 import ./manner { Manner }
+import ./paths { nib_width }
 import ./script { Pick, is_from, lacks, may_follow }
 import ./shape { Shape }
 
@@ -82,11 +83,12 @@ fn join_up(picks: [Pick], placed: Layout, manner: Manner) -> Note {
     }
   }
 
+  nib = nib_width(placed.scale)
   var letters = List<Letter>()
   for i, pick in picks {
     are_small = i > 0 and is_small(picks[i - 1].symbol) and is_small(pick.symbol)
     link: Link = if are_small and manner.joins_up() {
-      join.link(placed.inks[i - 1], placed.inks[i], longest_join * placed.scale)
+      join.link(placed.inks[i - 1], placed.inks[i], longest_join * placed.scale, nib)
     } else {
       :lifted
     }

@@ -5,7 +5,6 @@ import ./hand { Sample }
 import ./ink { to_vector }
 import ./layout { card_height, card_width }
 import ./manner { Humanity, best_behavior }
-import ./paths { nib_width }
 import ./shape { Bounds }
 import ./symbols
 
