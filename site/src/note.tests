@@ -1,3 +1,4 @@
+import ./crossing { is_clear }
 import ./curve { Vector }
 import ./edith { ediths_hand }
 import ./fixtures { babble, distance, jumble, scribbled_hand, stroke }
@@ -75,16 +76,25 @@ test "a join doesn't run through the tip of a t's crossbar" {
   expect t.ink.strokes[1].all(point => distance(to_vector(point), joins) > nib_width(note.scale))
 }
 
+test "a join doesn't arch through a letter in the row above" {
+  (humanity, seed) = each((62, 9), (100, 47))
+  note = write(scribbled_hand(seed), babble(seed, 60), humanity, seed)
+  for letter in note.letters {
+    :joined(line) = letter.link else continue
+    expect note.letters.all(other => is_clear(line, other.ink.strokes))
+  }
+}
+
 // Once a line has come clear of a letter, it stays a pen's width away. That keeps its middle out of
 // all of the letter's ink, even a dot or a swelling.
 fn expect_stays_clear(line: Trail, letter: Letter, nib: F64) {
-  var is_clear = false
+  var has_left = false
   for i in 1..line.size {
     for step in 0..=8 {
       place = to_vector(line[i - 1]).toward(to_vector(line[i]), F64(step) / 8.0)
       gap = distance(place, letter.ink.strokes)
-      if is_clear { expect gap >= nib }
-      if gap > 1.25 * nib { is_clear = true }
+      if has_left { expect gap >= nib }
+      if gap > 1.25 * nib { has_left = true }
     }
   }
 }
