@@ -5,6 +5,7 @@ import ./curve { Vector }
 import ./edith { ediths_hand }
 import ./hand { Hand, Sample, Spot, Stroke, box_bottom, box_top, box_width }
 import ./ink { to_vector }
+import ./shape { Bounds }
 
 pub fn stroke(places: [(Int, Int)]) -> Stroke { places.map(((x, y)) => Spot { x, y }) }
 
@@ -89,4 +90,8 @@ pub fn distance(place: Vector, lines: [Trail]) -> F64 {
   }
 
   nearest
+}
+
+pub fn gap(a: Bounds, b: Bounds) -> F64 {
+  max(max(a.left - b.right, b.left - a.right), max(a.top - b.bottom, b.top - a.bottom))
 }

@@ -3,7 +3,7 @@ import unicode
 import ./crossing { Trail }
 import ./hand { Hand }
 import ./ink { Ink }
-import ./join { Link, cuts_neither }
+import ./join { Link, cuts_neither, misses }
 import ./layout { Layout }
 import ./manner { Manner }
 import ./paths { nib_width }
@@ -37,6 +37,12 @@ pub type Note { pub readonly letters: List<Letter>, pub readonly scale: F64 }
   claim every i in 0..@letters.size {
     if @letters[i].link is :joined(line) {
       i > 0 and cuts_neither(line, @letters[i - 1].ink, @letters[i].ink)
+    }
+  }
+  // Nor does it cut through any other letter on the card.
+  claim every i in 0..@letters.size {
+    if @letters[i].link is :joined(line) {
+      every k in 0..@letters.size { misses(line, @letters[k].ink) }
     }
   }
   // No letter loses a stroke or gains one.

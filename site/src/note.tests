@@ -1,7 +1,7 @@
 import ./crossing { is_clear }
 import ./curve { Vector }
 import ./edith { ediths_hand }
-import ./fixtures { babble, distance, jumble, scribbled_hand, stroke }
+import ./fixtures { babble, distance, gap, jumble, scribbled_hand, stroke }
 import ./hand { Sample }
 import ./ink { to_vector }
 import ./layout { card_height, card_width }
@@ -92,19 +92,25 @@ fn expect_stays_clear(line: Trail, letter: Letter, nib: F64) {
   for i in 1..line.size {
     for step in 0..=8 {
       place = to_vector(line[i - 1]).toward(to_vector(line[i]), F64(step) / 8.0)
-      gap = distance(place, letter.ink.strokes)
-      if has_left { expect gap >= nib }
-      if gap > 1.25 * nib { has_left = true }
+      away = distance(place, letter.ink.strokes)
+      if has_left { expect away >= nib }
+      if away > 1.25 * nib { has_left = true }
     }
   }
+}
+
+fn is_near(line: Trail, letter: Letter, nib: F64) -> Bool {
+  gap(Bounds.of([line.map(to_vector)]), bounds(letter)) <= nib
 }
 
 fn expect_clean_joins(note: Note) {
   nib = nib_width(note.scale)
   for i, letter in note.letters {
     :joined(line) = letter.link else continue
-    expect_stays_clear(line, note.letters[i - 1], nib)
-    expect_stays_clear(line.reversed(), letter, nib)
+    for k, other in note.letters {
+      if other.ink.strokes.is_empty() or not is_near(line, other, nib) { continue }
+      expect_stays_clear(if k == i { line.reversed() } else { line }, other, nib)
+    }
   }
 }
 
