@@ -23,12 +23,6 @@ pub spec fn cuts_neither(line: [Point], left: Ink, right: Ink) -> Bool {
     and stays_off(line, right.strokes)
 }
 
-// Nor does it meet any other letter on the way.
-pub spec fn misses(line: [Point], other: Ink) -> Bool {
-  opaque
-  stays_off(line, other.strokes)
-}
-
 fn connects_cleanly(line: [Point], left: Ink, right: Ink) -> Bool {
   claim if result { cuts_neither(line, left, right) } by {
     // The exact check misses no meeting point, with either letter.

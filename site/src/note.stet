@@ -3,12 +3,13 @@ import unicode
 import ./crossing { Trail }
 import ./hand { Hand }
 import ./ink { Ink }
-import ./join { Link, cuts_neither, misses }
+import ./join { Link, cuts_neither }
 import ./layout { Layout }
 import ./manner { Manner }
 import ./paths { nib_width }
 import ./script { Pick, is_from, lacks, may_follow }
 import ./shape { Shape }
+import ./traffic { Traffic, misses }
 
 // The longest join, in a sample's units. A line from the baseline to the top of a printed l would
 // be longer, and would make two of them look like an N.
@@ -90,15 +91,17 @@ fn join_up(picks: [Pick], placed: Layout, manner: Manner) -> Note {
   }
 
   nib = nib_width(placed.scale)
+  traffic = Traffic.of(placed.inks)
   var letters = List<Letter>()
   for i, pick in picks {
     are_small = i > 0 and is_small(picks[i - 1].symbol) and is_small(pick.symbol)
-    link: Link = if are_small and manner.joins_up() {
+    var link: Link = if are_small and manner.joins_up() {
       join.link(placed.inks[i - 1], placed.inks[i], longest_join * placed.scale, nib)
     } else {
       :lifted
     }
 
+    if link is :joined(line) and not traffic.lets_by(line, i, nib) { link = :blocked(line) }
     letters.push(Letter { pick, ink: placed.inks[i], link })
   }
 
