@@ -16,6 +16,13 @@ test "a t isn't left by its crossbar" {
   expect ends([stroke([(50, -170), (50, 0)]), stroke([(10, -90), (100, -98)])]) == "50,-170 to 50,0"
 }
 
+test "an i isn't left by a ring over it, or a t by a crossbar that's longer than its stem" {
+  ring = stroke([(50, -170), (70, -150), (50, -130), (30, -150), (50, -170)])
+  expect ends([stroke([(50, -100), (50, 0)]), ring]) == "50,-100 to 50,0"
+  crossbar = stroke([(20, -100), (190, -105)])
+  expect ends([stroke([(100, -150), (100, 0)]), crossbar]) == "100,-150 to 100,0"
+}
+
 test "a long accent isn't part of the letter's body" {
   expect ends([stroke([(50, -90), (50, 0)]), stroke([(40, -130), (80, -190)])]) == "50,-90 to 50,0"
 }
