@@ -1,3 +1,4 @@
+import ./edith { ediths_hand }
 import ./fixtures { stroke }
 
 fn ends(strokes: [Stroke]) -> Text {
@@ -25,6 +26,38 @@ test "an i isn't left by a ring over it, or a t by a crossbar that's longer than
 
 test "a long accent isn't part of the letter's body" {
   expect ends([stroke([(50, -90), (50, 0)]), stroke([(40, -130), (80, -190)])]) == "50,-90 to 50,0"
+}
+
+type Mark = dot | ring | tilde | crossbar | cedilla
+type Reach = Int where 5 <= it <= 60
+
+fn Mark.drawn(self, r: Reach) -> Stroke {
+  match self {
+    :dot => stroke([(180, -110 - r)])
+    :ring => stroke([
+      (180, -120),
+      (180 + r, -120 - r),
+      (180, -120 - 2 * r),
+      (180 - r, -120 - r),
+      (180, -120),
+    ])
+    :tilde => stroke([(180 - 3 * r, -130), (180 - r, -150), (180 + r, -130), (180 + 3 * r, -150)])
+    :crossbar => stroke([(180 - 3 * r, -90), (180 + 3 * r, -90 - r)])
+    :cedilla => stroke([(180, 0), (180 + r, r), (180 - r, 2 * r)])
+  }
+}
+
+test "a mark of any size, made first or last, doesn't move a small letter's entry or exit" (
+  mark: Mark,
+  reach: Reach,
+  is_first: Bool,
+) {
+  for letter in "abcdefghijklmnopqrstuvwxyz".chars {
+    for Sample { strokes } in ediths_hand.samples("{letter}") {
+      marked = if is_first { [mark.drawn(reach)] + strokes } else { strokes + [mark.drawn(reach)] }
+      expect ends(marked) == ends(strokes)
+    }
+  }
 }
 
 test "a k is entered by its stem, and left by its leg" {
