@@ -13,8 +13,7 @@ pub fn Shape.of(sample: Sample) -> Shape {
   claim if sample.is_written() { 0 <= result.entry <= result.exit < sample.strokes.size }
 
   strokes = sample.strokes.map(smoothed)
-  longest = strokes.max_by(stroke => curve.length(stroke)) else return Shape { strokes }
-  in_body = strokes.map(stroke => stroke == longest or not is_afterthought(stroke, longest))
+  in_body = body_of(strokes)
   Shape {
     strokes,
     entry: in_body.find(true) else 0,
@@ -26,13 +25,22 @@ pub fn smoothed(stroke: Stroke) -> Curve {
   curve.smooth(stroke.map(spot => Vector { x: F64(spot.x), y: F64(spot.y) }), point_spacing)
 }
 
-// Dots, accents and crossbars aren't where a letter joins on, whenever they were drawn.
-fn is_afterthought(stroke: Curve, longest: Curve) -> Bool {
+// Which strokes a letter may join on by. Dots, accents and crossbars aren't among them, however
+// large they are and whenever they were drawn, unless the character has nothing else.
+fn body_of(strokes: [Curve]) -> List<Bool> {
+  has_body = not strokes.all(is_mark)
+  lengths = strokes.map(it => if has_body and is_mark(it) { none } else { some(curve.length(it)) })
+  longest = lengths.filter_map(it => it).max() else return []
+  lengths.map(it => it is some(length) and length >= longest * 0.25)
+}
+
+fn is_mark(stroke: Curve) -> Bool {
   box = Bounds.of([stroke])
-  is_speck = curve.length(stroke) < curve.length(longest) * 0.25
+  is_dot = max(box.width(), box.height()) < 20.0
   is_accent = box.bottom < F64(waist_line)
+  is_cedilla = box.top > F64(waist_line) * 0.1
   is_crossbar = box.height() < box.width() * 0.4 and box.bottom < F64(waist_line) * 0.4
-  is_speck or is_accent or is_crossbar
+  is_dot or is_accent or is_cedilla or is_crossbar
 }
 
 // A point for each of the other's points, stroke by stroke, with the same entry and exit.

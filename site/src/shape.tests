@@ -65,6 +65,15 @@ test "a k is entered by its stem, and left by its leg" {
   expect ends([stem, leg]) == "20,-200 to 90,0"
 }
 
+test "a sign that's all marks is entered and left by them" {
+  bars = [stroke([(0, -80), (90, -80)]), stroke([(0, -50), (90, -50)])]
+  expect ends(bars) == "0,-80 to 90,-50"
+}
+
+test "an i that's written under the baseline still isn't left by its dot" {
+  expect ends([stroke([(50, 0), (50, 100)]), stroke([(50, -50)])]) == "50,0 to 50,100"
+}
+
 test "a lone dot has both ends, and a blank has neither" {
   expect ends([stroke([(9, 0)])]) == "9,0 to 9,0"
   expect ends([]) == "nowhere"
