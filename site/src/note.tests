@@ -233,6 +233,14 @@ test "a space is wider than the gaps within a word, and a line break starts a ro
   expect boxes[6].top > boxes[0].bottom and boxes[6].left < boxes[1].left
 }
 
+test "a space between two printed stems is plainly wider than the gap in a doubled l" {
+  var hand = Hand()
+  _ = hand.add("l", Sample { strokes: [stroke([(150, -190), (150, 0)])] })
+  note = write(hand, "ll l")
+  lefts = note.letters.map(letter => bounds(letter).left / note.scale)
+  expect lefts[3] - lefts[1] > lefts[1] - lefts[0] + 50.0
+}
+
 test "turning the dial brings in a letter's other samples" {
   message = "an ".repeat(30)
   others = [0, best_behavior, 100].map(humanity => {
