@@ -241,6 +241,21 @@ test "a space between two printed stems is plainly wider than the gap in a doubl
   expect lefts[3] - lefts[1] > lefts[1] - lefts[0] + 50.0
 }
 
+test "a space sets any two letters farther apart, by about half a small letter's height or more" (
+  humanity: Humanity,
+  seed: u16,
+) {
+  scribbles = scribbled_hand(seed)
+  var hand = Hand()
+  for symbol in ["a", "b"] { _ = hand.add(symbol, scribbles.samples(symbol)[0]) }
+  gaps = ["aa", "a a", "ab", "a b"].map(message => {
+    note = write(hand, message, humanity, seed)
+    (bounds(note.letters[message.size - 1]).left - bounds(note.letters[0]).right) / note.scale
+  })
+
+  expect gaps[1] > gaps[0] + 45.0 and gaps[3] > gaps[2] + 45.0
+}
+
 test "turning the dial brings in a letter's other samples" {
   message = "an ".repeat(30)
   others = [0, best_behavior, 100].map(humanity => {
