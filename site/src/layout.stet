@@ -96,14 +96,21 @@ fn measure(picks: [Pick], shapes: [Shape], stiffness: F64) -> List<Span> {
   var spans = List<Span>()
   for i, shape in shapes {
     kind = kind_of(picks[i].symbol)
-    width = if kind == :ink { Bounds.of(shape.strokes).width() } else { word_gap }
+    width = if kind == :ink {
+      Bounds.of(shape.strokes).width()
+    } else {
+      spacing.space_width(shapes, i, word_gap)
+    }
+
     var left = spans.last()?.right else 0.0
     if kind == :ink and spans.last() is some(before) and before.kind == :ink {
       snug = before.left + spacing.advance(shapes[i - 1], shape, letter_gap)
       left = blend(snug, left, stiffness)
     }
 
-    spans.push(Span { kind, left, right: left + blend(width, robot.cell_width, stiffness) })
+    // A wide letter only fits a robot's cell once it's fully stiff.
+    cell = if kind == :ink { max(robot.cell_width, width) } else { robot.cell_width }
+    spans.push(Span { kind, left, right: left + blend(width, cell, stiffness) })
   }
 
   spans

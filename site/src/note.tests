@@ -241,10 +241,14 @@ test "a space between two printed stems is plainly wider than the gap in a doubl
   expect lefts[3] - lefts[1] > lefts[1] - lefts[0] + 50.0
 }
 
-test "a space sets any two letters farther apart, by about half a small letter's height or more" (
-  humanity: Humanity,
-  seed: u16,
-) {
+test "wide letters don't spill into a space while they're half stiff" {
+  var hand = Hand()
+  _ = hand.add("z", Sample { strokes: [stroke([(0, -100), (360, -100), (0, 0), (360, 0)])] })
+  note = write(hand, "z z", each(0..25))
+  expect bounds(note.letters[2]).left - bounds(note.letters[0]).right > 85.0 * note.scale
+}
+
+test "a space sets any two letters plainly farther apart" (humanity: Humanity, seed: u16) {
   scribbles = scribbled_hand(seed)
   var hand = Hand()
   for symbol in ["a", "b"] { _ = hand.add(symbol, scribbles.samples(symbol)[0]) }
@@ -253,7 +257,9 @@ test "a space sets any two letters farther apart, by about half a small letter's
     (bounds(note.letters[message.size - 1]).left - bounds(note.letters[0]).right) / note.scale
   })
 
-  expect gaps[1] > gaps[0] + 45.0 and gaps[3] > gaps[2] + 45.0
+  // Drift gives the second letter another slant and size when it's farther along.
+  least = 60.0 - 30.0 * Manner.at(humanity).drift
+  expect gaps[1] > gaps[0] + least and gaps[3] > gaps[2] + least
 }
 
 test "turning the dial brings in a letter's other samples" {

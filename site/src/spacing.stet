@@ -26,6 +26,16 @@ pub fn advance(left: Shape, right: Shape, gap: F64) -> F64 {
   needed + gap + elbow_room(left_box) + elbow_room(right_box)
 }
 
+// How wide the space at `index` is. Its neighbors keep the room that they'd have within a word.
+pub fn space_width(letters: [Shape], index: Int, gap: F64) -> F64 {
+  var width = gap
+  for neighbor in [index - 1, index + 1] {
+    if letters.get(neighbor) is some(letter) { width += elbow_room(Bounds.of(letter.strokes)) }
+  }
+
+  width
+}
+
 // A bare stem, such as a printed l, needs more room than its ink takes up.
 fn elbow_room(box: Bounds) -> F64 {
   if box.height() < 70.0 { 0.0 } else { max(40.0 - box.width(), 0.0) / 2.0 }
