@@ -140,6 +140,10 @@ test "a long word, many lines or no words at all still fit the card" {
   expect_readable(ediths_hand, message, each(0, best_behavior, 100))
 }
 
+test "blank lines before a message don't shrink it" {
+  expect write(ediths_hand, "\n".repeat(12) + "Hello").scale == write(ediths_hand, "Hello").scale
+}
+
 test "any message reads in order, and stays on the card" (
   keys: List<u8>,
   humanity: Humanity,
