@@ -144,6 +144,21 @@ test "blank lines before a message don't shrink it" {
   expect write(ediths_hand, "\n".repeat(12) + "Hello").scale == write(ediths_hand, "Hello").scale
 }
 
+test "blank lines around any message make no difference to its ink" (
+  before: u8,
+  after: u8,
+  seed: u16,
+) {
+  set_time_limit(120s)
+  message = jumble(seed, 30)
+  plain = write(ediths_hand, message, 0)
+  padded = write(ediths_hand, "\n".repeat(before) + message + "\n".repeat(after), 0)
+  for i, letter in plain.letters {
+    (wanted, found) = (bounds(letter), bounds(padded.letters[Int(before) + i]))
+    expect found.left.is_near(wanted.left, 1.0) and found.top.is_near(wanted.top, 1.0)
+  }
+}
+
 test "any message reads in order, and stays on the card" (
   keys: List<u8>,
   humanity: Humanity,
