@@ -133,8 +133,10 @@ fn fitting_scale(spans: [Span], pitch: F64) -> F64 {
   scale
 }
 
-// Blank rows after the last of the ink don't count.
+// The ink is centered on the card, so blank rows before and after it don't count.
 fn rows_needed(spans: [Span], room: F64) -> Int {
+  first = spans.find_where(span => span.kind == :ink) else return 0
   last = spans.find_last_where(span => span.kind == :ink) else return 0
-  lines.wrap(spans, room)[last].row + 1
+  seats = lines.wrap(spans, room)
+  seats[last].row - seats[first].row + 1
 }
