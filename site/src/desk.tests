@@ -1,6 +1,7 @@
 import json
+import random
 import test_tabs { BrowserTab, css, open_tab }
-import ./fixtures { hand_of }
+import ./fixtures { hand_of, slash }
 import ./hand { Hand }
 import ./reading { finish, path_of }
 
@@ -29,4 +30,39 @@ test "a soft hyphen in pasted text doesn't put a space in a word" {
 test "a character that has a sample isn't asked for again when it's encoded another way" {
   tab = open_with(hand_of("é"))
   expect ink_for(tab, each("e\u{301}", "♥\u{fe0f}", "f\u{200c}")).size == 1
+}
+
+// A reader can't tell the spellings in one of these lists apart.
+const lookalikes: List<List<Text>> = [
+  ["l", "l\u{200c}", "l\u{200d}"],
+  ["é", "e\u{301}", "é\u{200d}"],
+  ["ệ", "e\u{323}\u{302}", "e\u{302}\u{323}"],
+  ["❤", "❤\u{fe0f}", "❤\u{fe0e}"],
+  [" ", "\u{a0}", " \u{200d}"],
+]
+
+const unseen: List<Text> = ["", "", "\u{ad}", "\u{200b}", "\u{200e}", "\u{2060}", "\u{feff}"]
+
+test "messages that look the same get the same ink, however the samples' keys are spelled" (
+  seed: u16,
+) {
+  set_time_limit(120s)
+  var rng = random.new(seed), hand = Hand(), plain = "", disguised = ""
+  for spellings in lookalikes[..4] {
+    key = spellings[rng.below(3)]
+    for width in [40, 80] { _ = hand.add(key, slash(width)) }
+  }
+
+  var letters = 0
+  for _ in 0..6 {
+    spellings = lookalikes[rng.below(lookalikes.size)]
+    plain += spellings[0]
+    disguised += unseen[rng.below(unseen.size)] + spellings[rng.below(3)]
+    if spellings[0] != " " { letters += 1 }
+  }
+
+  tab = open_with(hand)
+  tab.click("My own")
+  ink = ink_for(tab, disguised)
+  expect ink.size == letters and ink == ink_for(tab, plain)
 }
