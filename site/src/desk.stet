@@ -43,7 +43,7 @@ pub var shows_joins = false
 
 live writing_hand = if @writer == :me { copybook.own } else { edith.borrow(copybook.own) }
 
-pub live typed = symbols.split(@message)
+pub live typed = script.characters(@writing_hand, @message)
 pub live is_blank = not @typed.any(symbol => symbols.needs_ink(symbol))
 pub live is_too_long = @typed.size > most_characters
 pub live missing = script.missing(@writing_hand, @typed)

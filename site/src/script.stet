@@ -1,10 +1,21 @@
 // A script says which sample stands for each character of a message.
 import random
 import ./hand { Hand, Sample }
-import ./symbols { needs_ink }
+import ./symbols { needs_ink, plain, takes_room }
 
 // `choice` is the sample's place among those of its symbol. A blank's sample has no strokes.
 pub data Pick { symbol: Text, choice: Int = 0, sample: Sample = Sample {} }
+
+// The characters that a reader would see in a message. Each is spelled plainly, unless the hand
+// only has it under another spelling.
+pub fn characters(hand: Hand, message: Str) -> List<Text> {
+  var keys = Map<Text, Text>()
+  for key in hand.sheets.keys() {
+    if needs_ink(key) and hand.knows(key) and not hand.knows(plain(key)) { keys[plain(key)] = key }
+  }
+
+  symbols.split(message).filter(takes_room).map(plain).map(symbol => keys.get(symbol) else symbol)
+}
 
 // The symbols that have to be asked for, each once, in the order that they were typed.
 pub fn missing(hand: Hand, typed: [Text]) -> List<Text> {

@@ -1,4 +1,4 @@
-import ./fixtures { hand_of, slash, stroke }
+import ./fixtures { hand_of, jumble, slash, stroke }
 import ./hand { Sheet }
 
 fn choices(hand: Hand, message: Str, variety: F64) -> List<Int>? {
@@ -9,6 +9,19 @@ fn choices(hand: Hand, message: Str, variety: F64) -> List<Int>? {
 test "what's missing is asked for once, in the order that it was typed" {
   expect missing(hand_of("el"), symbols.split("oh, Hello\n")) == ["o", "h", ",", "H"]
   expect choices(hand_of("el"), "hello", 0.0) is none
+}
+
+test "a sample under a character's plain spelling is used ahead of one under another" {
+  var hand = hand_of("")
+  _ = hand.add("e\u{301}", slash(60))
+  expect characters(hand, "é e\u{301}") == ["e\u{301}", " ", "e\u{301}"]
+  _ = hand.add("é", slash(80))
+  expect characters(hand, "é e\u{301}") == ["é", " ", "é"]
+}
+
+test "a message with nothing unseen in it is taken exactly as it's typed" (seed: u16) {
+  message = "{jumble(seed, 50)}\n\t "
+  expect characters(hand_of("abc"), message).join("") == message
 }
 
 test "with no variety, only a doubled letter leaves the first sample" {

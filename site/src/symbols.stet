@@ -8,6 +8,22 @@ pub fn split(message: Str) -> List<Text> {
   symbols
 }
 
+// The usual spelling of a symbol, for all those that look the same in handwriting. An accent may be
+// encoded apart from its letter, and a heart may be followed by a request to draw it in color.
+pub fn plain(symbol: Str) -> Text {
+  (seen, _) = unicode.split_suffix_where(symbol, is_style_hint)
+  unicode.nfc(seen)
+}
+
+fn is_style_hint(character: Char) -> Bool {
+  character is '\u{200c}' | '\u{200d}' | '\u{fe0e}' | '\u{fe0f}'
+}
+
+// A soft hyphen or a zero-width space is neither ink nor a blank.
+pub fn takes_room(symbol: Str) -> Bool {
+  symbol.char_list().any(character => is_visible(character) or character is '\t'..='\r' | '\u{85}')
+}
+
 // Spaces, line breaks and invisible characters leave no ink, so nobody is asked to write them.
 pub fn needs_ink(symbol: Str) -> Bool { unicode.trim(symbol).char_list().any(is_visible) }
 

@@ -27,3 +27,21 @@ test "only one visible character is writable" {
 test "whatever a note may ask for is writable" (message: Text) {
   for symbol in split(message) { expect is_writable(symbol) == needs_ink(symbol) }
 }
+
+test "a symbol's plain spelling is the same kind of symbol" (message: Text) {
+  for symbol in split(message).filter(takes_room) {
+    expect is_writable(plain(symbol)) == needs_ink(symbol)
+    expect is_line_break(plain(symbol)) == is_line_break(symbol) and takes_room(plain(symbol))
+  }
+}
+
+test "only unseen characters take no room" {
+  expect takes_room(each("a", " ", "\t", "\n", "\r\n", "\u{a0}", "\u{3000}"))
+  expect not takes_room(each("\u{ad}", "\u{200b}", "\u{feff}", "\u{7}"))
+}
+
+test "spelling plainly keeps different characters apart" {
+  scotland = "🏴\u{e0067}\u{e0062}\u{e0073}\u{e0063}\u{e0074}\u{e007f}"
+  symbol = each("e", "E", "é", "²", "ﬁ", "’", "👩‍👧", "1\u{fe0f}\u{20e3}", scotland)
+  expect plain(symbol) == symbol
+}
