@@ -6,9 +6,17 @@ import ./backup { UnsavedWarning }
 import ./copybook { Lesson }
 import ./hand { BoxIndex, boxes_per_sheet }
 import ./pad { Pad }
-import ./tracing { Tracing }
+import ./tracing { Pointers }
 
 pub view LessonDialog(lesson: Lesson, on.close) {
+  var pointers = Pointers()
+
+  task turn_sheet {
+    restart on lesson.at
+
+    @pointers.drop_stroke()
+  }
+
   <dialog.AlertDialog
     class="lesson light"
     role="dialog"
@@ -26,7 +34,7 @@ pub view LessonDialog(lesson: Lesson, on.close) {
       "Sit it on the red line, with small letters filling the blue band. "
       "One sample will do, but two or three look more like you."
     </p>
-    <Boxes key={lesson.symbol()} symbol={lesson.symbol()}/>
+    <Boxes key={lesson.symbol()} symbol={lesson.symbol()} pointers={edit @pointers}/>
     <UnsavedWarning/>
     <Steps lesson={lesson} on.finish={on.close()}/>
   </dialog.AlertDialog>
@@ -40,12 +48,10 @@ fn introduction(symbol: Str) -> Text {
   if characters.any(unicode.is_digit) { "the digit " } else { "the sign " }
 }
 
-view Boxes(symbol: Str) {
-  var tracing: Tracing? = none
-
+view Boxes(symbol: Str, edit pointers: Pointers) {
   <div class="boxes">
     for box in 0..boxes_per_sheet {
-      <SampleBox symbol={symbol} box={box} tracing={edit @tracing}/>
+      <SampleBox symbol={symbol} box={box} pointers={edit @pointers}/>
     }
     <p class="legend">
       <span class="enters">"Pen enters"</span><span class="leaves">"Pen leaves"</span>
@@ -53,14 +59,14 @@ view Boxes(symbol: Str) {
   </div>
 }
 
-view SampleBox(symbol: Str, box: BoxIndex, edit tracing: Tracing?) {
+view SampleBox(symbol: Str, box: BoxIndex, edit pointers: Pointers) {
   live sample = copybook.own.sheet(symbol).boxes[box]
 
   <div class="box">
     <Pad
       sample={@sample}
       box={box}
-      tracing={edit @tracing}
+      pointers={edit @pointers}
       on.stroke={copybook.add_stroke(symbol, box, value)}
     />
     <button

@@ -5,26 +5,17 @@ import ./hand {
 }
 import ./paths { curve_path }
 import ./shape { Shape, smoothed }
-import ./tracing { Tracing, spot_at }
+import ./tracing { Pointers, Tool, spot_at }
 
-// A sheet's pads share one tracing, since a palm often rests on the box beside the stylus.
-pub view Pad(sample: Sample, box: BoxIndex, edit tracing: Tracing?, on.stroke: Stroke) {
+pub view Pad(sample: Sample, box: BoxIndex, edit pointers: Pointers, on.stroke: Stroke) {
   fn press(event: PointerEvent) {
-    // A second finger is ignored, but a stylus takes over from a resting palm.
-    if event.button != 0 or (@tracing is not none and event.touch) { return }
-    @tracing = Tracing { pointer: event.id, box, spots: [spot_under(event)] }
-  }
-
-  fn drag(event: PointerEvent) {
-    if edit @tracing is some(held) and held.pointer == event.id { held.move_to(spot_under(event)) }
+    if event.button == 0 {
+      @pointers.press(event.id, tool_of(event), box, spot_under(event))
+    }
   }
 
   fn lift(event: PointerEvent) {
-    held = @tracing else return
-    if held.pointer != event.id { return }
-    stroke = held.lift_at(spot_under(event))
-    @tracing = none
-    on.stroke(stroke)
+    if @pointers.lift(event.id, spot_under(event)) is some(stroke) { on.stroke(stroke) }
   }
 
   <svg
@@ -33,16 +24,20 @@ pub view Pad(sample: Sample, box: BoxIndex, edit tracing: Tracing?, on.stroke: S
     role="img"
     aria-label="Sample {box + 1}"
     on.pointerdown={press(event)}
-    on.pointermove={drag(event)}
+    on.pointermove={@pointers.drag(event.id, spot_under(event))}
     on.pointerup={lift(event)}
-    on.pointercancel={if @tracing?.pointer == event.id { @tracing = none }}
+    on.pointercancel={if @pointers.tracing?.pointer == event.id { @pointers.drop_stroke() }}
   >
     <Guidelines/>
     <Followed letter={Shape.of(sample)}/>
-    if @tracing is some(held) and held.box == box {
+    if @pointers.tracing is some(held) and held.box == box {
       <path class="line wet" d={curve_path([smoothed(held.spots)])}/>
     }
   </svg>
+}
+
+fn tool_of(event: PointerEvent) -> Tool {
+  if event.touch { :finger } else if event.pen { :stylus } else { :mouse }
 }
 
 fn spot_under(event: PointerEvent) -> Spot { spot_at(event.x, event.y, event.width) }

@@ -4,14 +4,40 @@ import ./hand { BoxIndex, Spot, Stroke, box_bottom, box_top, box_width }
 // Smaller moves than this are mostly jitter, and would use up storage.
 const smallest_move = 9
 
-pub data Tracing { pointer: Int, box: BoxIndex, spots: Stroke }
+pub type Tool = finger | stylus | mouse
 
-pub fn Tracing.move_to(edit self, spot: Spot) {
+pub data Tracing { pointer: Int, tool: Tool, box: BoxIndex, spots: Stroke }
+
+// Which pointer is writing. A lesson's boxes share one of these, since a palm often rests on the
+// box beside the stylus.
+pub type Pointers { pub readonly tracing: Tracing? = none }
+
+pub fn Pointers.new() -> Pointers { Pointers {} }
+
+// A second finger is ignored, but a stylus takes over from a resting palm.
+pub fn Pointers.press(edit self, pointer: Int, tool: Tool, box: BoxIndex, spot: Spot) {
+  if tool == :finger and @tracing is not none { return }
+  @tracing = Tracing { pointer, tool, box, spots: [spot] }
+}
+
+pub fn Pointers.drag(edit self, pointer: Int, spot: Spot) {
+  if edit @tracing is some(held) and held.pointer == pointer { held.move_to(spot) }
+}
+
+// Gives the finished stroke, if this is the pointer that was writing.
+pub fn Pointers.lift(edit self, pointer: Int, spot: Spot) -> Stroke? {
+  if @tracing?.pointer != pointer { return none }
+  (try @tracing.take()).lift_at(spot)
+}
+
+pub fn Pointers.drop_stroke(edit self) { @tracing = none }
+
+fn Tracing.move_to(edit self, spot: Spot) {
   if @is_away_from(spot, smallest_move) { @spots.push(spot) }
 }
 
 // The stroke ends where the pen lifted, since that's where a join will start from.
-pub fn Tracing.lift_at(self, spot: Spot) -> Stroke {
+fn Tracing.lift_at(self, spot: Spot) -> Stroke {
   if @is_away_from(spot, 3) { @spots + [spot] } else { @spots }
 }
 
