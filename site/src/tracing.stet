@@ -10,12 +10,22 @@ pub data Tracing { pointer: Int, tool: Tool, box: BoxIndex, spots: Stroke }
 
 // Which pointer is writing. A lesson's boxes share one of these, since a palm often rests on the
 // box beside the stylus.
-pub type Pointers { pub readonly tracing: Tracing? = none }
+pub type Pointers { pub readonly tracing: Tracing? = none, has_stylus: Bool = false }
+  // For someone who writes with a stylus, any touch is a resting hand.
+  claim if @has_stylus { @tracing?.tool != :finger }
 
 pub fn Pointers.new() -> Pointers { Pointers {} }
 
 // A second finger is ignored, but a stylus takes over from a resting palm.
 pub fn Pointers.press(edit self, pointer: Int, tool: Tool, box: BoxIndex, spot: Spot) {
+  claim @has_stylus == (old @has_stylus or tool == :stylus)
+
+  // A stylus or a mouse always writes, and so does a first finger when there's no stylus.
+  claim if tool != :finger or (old @tracing is none and not @has_stylus) {
+    @tracing?.pointer == pointer
+  }
+
+  if tool == :stylus { @has_stylus = true }
   if tool == :finger and @tracing is not none { return }
   @tracing = Tracing { pointer, tool, box, spots: [spot] }
 }
