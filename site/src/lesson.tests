@@ -74,7 +74,7 @@ test "two tabs can write on one sheet, and Undo doesn't erase the other's work" 
   expect first.is_disabled("Undo")
 }
 
-// A test has no stylus, but the page tells only fingers from the rest, so the mouse stands in.
+// A page test has no stylus, but a mouse takes over from a finger in the same way, so it stands in.
 test "a stylus takes over from a resting palm, in its own box or the next" {
   set_time_limit(120s)
   tab = open_sheet("a")
@@ -99,6 +99,14 @@ test "a palm that lands, slides and lifts doesn't disturb the stylus" {
   tab.point_at(pad(1), 150.0, 0.0)
   tab.pointer_up()
   expect ink_in(tab, 1) == "M150,-16 150,-8 150,0" and ink_in(tab, 2) == ""
+}
+
+test "a finger still writes after a mouse has" {
+  tab = open_sheet("a")
+  draw(tab, 1, [(150, 0)])
+  tab.finger_down(pad(2), 100.0, 0.0)
+  tab.finger_up()
+  expect ink_in(tab, 2) == "M100,0 100,0"
 }
 
 test "a stroke that runs into the next box stops at the edge of its own" {

@@ -26,7 +26,7 @@ pub fn Pointers.press(edit self, pointer: Int, tool: Tool, box: BoxIndex, spot: 
   }
 
   if tool == :stylus { @has_stylus = true }
-  if tool == :finger and @tracing is not none { return }
+  if tool == :finger and (@has_stylus or @tracing is not none) { return }
   @tracing = Tracing { pointer, tool, box, spots: [spot] }
 }
 
