@@ -128,3 +128,16 @@ test "a finger that's down when the sheet is turned doesn't block the next sheet
   tab.finger_up()
   expect tab.is_visible("2 of 26") and ink_in(tab, 1) == "M100,0 100,0"
 }
+
+// Whether all of an element is inside the dialog, and so isn't scrolled out of sight.
+fn is_in_view(tab: BrowserTab, target: Str) -> Bool {
+  (frame, box) = (tab.bounding_box(css("dialog")), tab.bounding_box(target))
+  frame.y <= box.y and box.y + box.height <= frame.y + frame.height
+}
+
+test "a phone on its side shows which letter to write" {
+  tab = open_tab("/")
+  tab.resize(740, 360)
+  tab.click("Write my alphabet")
+  expect is_in_view(tab, css("dialog h2"))
+}
