@@ -141,3 +141,20 @@ test "a phone on its side shows which letter to write" {
   tab.click("Write my alphabet")
   expect is_in_view(tab, css("dialog h2"))
 }
+
+test "in any window, the letter, a box that's big enough to write in and Next all show at once" {
+  set_time_limit(120s)
+  tab = open_tab("/")
+  tab.set_reduced_motion(true)
+  for width in [320, 400, 568, 600, 844, 1280] {
+    for height in [300, 360, 440, 520, 568, 640, 800] {
+      if width < 568 and height < 440 { continue }
+      tab.resize(width, height)
+      tab.click("Write my alphabet")
+      expect [css("dialog h2"), pad(1), "Next"].all(target => is_in_view(tab, target))
+      box = tab.bounding_box(pad(1))
+      expect box.width >= 110.0 and box.height.is_near(box.width * 400.0 / 360.0, 1.0)
+      tab.press("escape")
+    }
+  }
+}
