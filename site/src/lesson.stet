@@ -30,11 +30,13 @@ pub view LessonDialog(lesson: Lesson, on.close) {
         <Icon name={icons.x}/>
       </button>
     </header>
-    <p class="muted">
-      "Sit it on the red line, with small letters filling the blue band. "
-      "One sample will do, but two or three look more like you."
-    </p>
-    <Boxes key={lesson.symbol()} symbol={lesson.symbol()} pointers={edit @pointers}/>
+    <div class="sheet">
+      <p class="muted">
+        "Sit it on the red line, with small letters filling the blue band. "
+        "One sample will do, but two or three look more like you."
+      </p>
+      <Boxes key={lesson.symbol()} symbol={lesson.symbol()} pointers={edit @pointers}/>
+    </div>
     <UnsavedWarning/>
     <Steps lesson={lesson} on.finish={on.close()}/>
   </dialog.AlertDialog>

@@ -129,9 +129,9 @@ test "a finger that's down when the sheet is turned doesn't block the next sheet
   expect tab.is_visible("2 of 26") and ink_in(tab, 1) == "M100,0 100,0"
 }
 
-// Whether all of an element is inside the dialog, and so isn't scrolled out of sight.
-fn is_in_view(tab: BrowserTab, target: Str) -> Bool {
-  (frame, box) = (tab.bounding_box(css("dialog")), tab.bounding_box(target))
+// Whether all of an element is inside another, and so isn't scrolled out of sight.
+fn is_in_view(tab: BrowserTab, target: Str, within: Str = css("dialog")) -> Bool {
+  (frame, box) = (tab.bounding_box(within), tab.bounding_box(target))
   frame.y <= box.y and box.y + box.height <= frame.y + frame.height
 }
 
@@ -152,6 +152,7 @@ test "in any window, the letter, a box that's big enough to write in and Next al
       tab.resize(width, height)
       tab.click("Write my alphabet")
       expect [css("dialog h2"), pad(1), "Next"].all(target => is_in_view(tab, target))
+      expect is_in_view(tab, pad(1), within: css(".sheet"))
       box = tab.bounding_box(pad(1))
       expect box.width >= 110.0 and box.height.is_near(box.width * 400.0 / 360.0, 1.0)
       tab.press("escape")
