@@ -25,6 +25,15 @@ test "a backup carries a hand to another device, and loading it twice adds nothi
   expect laptop.is_visible("q: 1 sample")
 }
 
+test "a backup's samples that there's no room for are mentioned" {
+  var backup = hand_of("b")
+  for width in [1, 2] { _ = backup.add("a", slash(width)) }
+  tab = open_tab("/")
+  load(tab, json.encode(hand_of("aaa")), "Added 3 samples.")
+  load(tab, json.encode(backup), "Added 1 sample.")
+  expect tab.is_visible("Left out 2 samples whose boxes are full.")
+}
+
 test "some other file is refused" {
   tab = open_tab("/")
   load(tab, each("", `{"name": "Edith"}`), "That file couldn’t be read as a backup of a hand.")
