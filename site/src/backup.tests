@@ -1,4 +1,5 @@
 import json
+import random
 import test_tabs { BrowserTab, becomes_true, css, open_tab }
 import ./fixtures { hand_of, slash }
 import ./reading { draw }
@@ -32,6 +33,37 @@ test "a backup's samples that there's no room for are mentioned" {
   load(tab, json.encode(hand_of("aaa")), "Added 3 samples.")
   load(tab, json.encode(backup), "Added 1 sample.")
   expect tab.is_visible("Left out 2 samples whose boxes are full.")
+}
+
+// The number of samples in the notice that has these words, or 0 if there's no such notice.
+fn figure(tab: BrowserTab, before: Str, after: Str) -> Int {
+  for count in 1..=9 {
+    if tab.is_visible("{before} {count.with_noun("sample", "samples")}{after}.") { return count }
+  }
+
+  0
+}
+
+test "each of a backup's samples is yours already, or is counted as added or left out" (seed: u16) {
+  set_time_limit(120s)
+  var rng = random.new(seed), own = Hand(), backup = Hand()
+  for symbol in ["a", "b", "é"] {
+    for _ in 0..rng.below(5) { _ = own.add(symbol, slash(rng.below(6))) }
+    for _ in 0..rng.below(5) { _ = backup.add(symbol, slash(rng.below(6))) }
+  }
+
+  var fresh = 0, fitting = 0
+  for symbol in backup.sheets.keys() {
+    count = backup.samples(symbol).count(sample => not own.samples(symbol).has(sample))
+    fresh += count
+    fitting += min(count, 3 - own.samples(symbol).size)
+  }
+
+  tab = open_tab("/")
+  tab.store(:unsent, "hand", json.encode(own))
+  load(tab, json.encode(backup), "dded")
+  expect figure(tab, "Added", "") == fitting
+  expect figure(tab, "Left out", " whose boxes are full") == fresh - fitting
 }
 
 test "some other file is refused" {
