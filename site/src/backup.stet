@@ -43,13 +43,23 @@ action restore(file: File) {
     else return toasts.show("That file couldn’t be read as a backup of a hand.", kind: :error)
 
   added = copybook.absorb(hand)
-  strays = hand.sheets.keys().sum(key => if is_writable(key) { 0 } else { hand.samples(key).size })
+  var strays = 0, crowded_out = 0
+  for key in hand.sheets.keys() {
+    left_out = hand.samples(key).count(sample => not copybook.own.samples(key).has(sample))
+    if is_writable(key) { crowded_out += left_out } else { strays += hand.samples(key).size }
+  }
+
   if added > 0 {
     toasts.show("Added {added.with_noun("sample", "samples")}.", kind: :success)
-  } else if strays > 0 {
+  } else if strays + crowded_out > 0 {
     toasts.show("Nothing was added.")
   } else {
-    toasts.show("Nothing was added. You have those samples already, or their boxes are full.")
+    toasts.show("Nothing was added. You have those samples already.")
+  }
+
+  if crowded_out > 0 {
+    count = crowded_out.with_noun("sample", "samples")
+    toasts.show("Left out {count} whose boxes are full.", kind: :warning)
   }
 
   if strays > 0 {
