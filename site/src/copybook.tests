@@ -75,3 +75,17 @@ test "an unsaved sample and another tab's save don't erase each other" {
   tab.reload()
   expect tab.is_visible("c: 1 sample")
 }
+
+const unreadable = "Your saved samples couldn’t be read."
+
+fn open_with_stored(text: Str) -> BrowserTab {
+  tab = open_tab("/")
+  tab.store(:unsent, "hand", text)
+  tab.reload()
+  tab
+}
+
+test "a stored hand that can't be read is warned of" {
+  tab = open_with_stored(json.encode(hand_of("ab")).replace(`"x":60`, `"x":361`))
+  expect tab.is_visible(unreadable)
+}
