@@ -89,3 +89,18 @@ test "a stored hand that can't be read is warned of" {
   tab = open_with_stored(json.encode(hand_of("ab")).replace(`"x":60`, `"x":361`))
   expect tab.is_visible(unreadable)
 }
+
+test "however a stored hand is cut short, the page has it all or warns, and keeps the text" (
+  lost: u8,
+) {
+  set_time_limit(120s)
+  whole = json.encode(hand_of("abc"))
+  text = whole[..whole.size - Int(lost)]
+  tab = open_with_stored(text)
+  expect tab.is_visible("c: 1 sample") == (lost == 0) and tab.is_visible(unreadable) == (lost > 0)
+
+  tab.add_file("hand.json", "application/json", json.encode(hand_of("d")))
+  tab.type(css("input[type=file]"), "hand.json")
+  expect becomes_true(2s, () => tab.is_visible("d: 1 sample")) and not tab.is_visible(unreadable)
+  if lost > 0 { expect tab.stored(:unsent, "hand.unread") == text }
+}
