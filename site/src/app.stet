@@ -1,6 +1,7 @@
 import icons { Icon }
 import widgets/toasts
 import ./alphabet { Alphabet, Group }
+import ./backup { UnreadableWarning }
 import ./card { Card }
 import ./copybook
 import ./desk
@@ -14,6 +15,7 @@ view Page() {
       <h1>"More Human " <em>"Than Me"</em></h1>
       <p>"Write the alphabet once. Then type anything, and see it written in your hand."</p>
     </header>
+    <UnreadableWarning/>
     <div class="desk">
       <section class="controls" aria-label="What to write">
         <Message/>

@@ -1,4 +1,4 @@
-.unsaved {
+.unsaved, .unreadable {
   display: flex;
   flex-wrap: wrap;
   align-items: center;
@@ -10,5 +10,7 @@
   background: #fbe9e4;
 }
 
-.unsaved p { flex: 1 1 18rem; margin: 0 }
-.unsaved strong { color: var(--red) }
+.unreadable { margin-block: 0 1rem }
+
+p { flex: 1 1 18rem; margin: 0 }
+strong { color: var(--red) }

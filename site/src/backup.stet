@@ -31,6 +31,17 @@ pub view UnsavedWarning() {
   }
 }
 
+pub view UnreadableWarning() {
+  if copybook.is_unreadable {
+    <div class="unreadable" role="alert">
+      <p>
+        <strong>"Your saved samples couldn’t be read."</strong>
+        " If you have a backup, you can add it under “Your alphabet”."
+      </p>
+    </div>
+  }
+}
+
 fn back_up() {
   Files.download(Files.from_bytes("my-hand.json", "application/json", json.encode(copybook.own)))
 }

@@ -23,6 +23,9 @@ pub live own = @saved.value
 // The hand still works when storage is full or refused, but only until the page is left.
 pub live is_unsaved = @saved.has_failed
 
+// The hand is then empty. Stet sets the stored text aside at the next save.
+pub live is_unreadable = @saved.is_unreadable
+
 pub var lesson: Lesson? = none
 
 // These are earlier versions of the open sheet only, so Undo never changes what can't be seen.
