@@ -1,6 +1,6 @@
 import json
 import test_tabs { BrowserTab, becomes_true, css, open_tab, wait }
-import ./fixtures { hand_of }
+import ./fixtures { hand_of, slash }
 import ./reading { draw, written }
 
 with test_tabs
@@ -103,4 +103,14 @@ test "however a stored hand is cut short, the page has it all or warns, and keep
   tab.type(css("input[type=file]"), "hand.json")
   expect becomes_true(2s, () => tab.is_visible("d: 1 sample")) and not tab.is_visible(unreadable)
   if lost > 0 { expect tab.stored(:unsent, "hand.unread") == text }
+}
+
+test "whatever an older build took from a backup has a tile, by which it can be cleared" {
+  var hand = hand_of("")
+  _ = hand.add(each("hello", " ", "ab", "12", ""), slash(60))
+  tab = open_with_stored(json.encode(hand))
+  tab.click(css(".tile.written"))
+  tab.click("Clear sample 1")
+  tab.click("Close")
+  expect tab.count(css(".tile.written")) == 0 and tab.is_disabled("Back up my hand")
 }
