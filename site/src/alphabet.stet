@@ -20,7 +20,9 @@ pub fn Group.members(self, hand: Hand) -> List<Text> {
   usual + hand.sheets.keys().filter(symbol => hand.knows(symbol) and not is_usual(symbol))
 }
 
-fn is_usual(symbol: Str) -> Bool { Group.all.any(group => symbols.split(group.characters).has(symbol)) }
+fn is_usual(symbol: Str) -> Bool {
+  Group.all.any(group => symbols.split(group.characters).has(symbol))
+}
 
 pub view Alphabet() {
   <section class="alphabet" aria-label="Your alphabet">

@@ -60,7 +60,13 @@ pub Hand is Json
 
 pub fn Hand.new() -> Hand { Hand { sheets: Map() } }
 
-pub fn Hand.sheet(self, symbol: Str) -> Sheet { @sheets.get(symbol) else Sheet() }
+pub fn Hand.sheet(self, symbol: Str) -> Sheet {
+  // One character never gets another's samples.
+  claim @sheets.get(symbol) == result
+    or (not @sheets.has(symbol) and result.boxes.all(box => box.strokes.is_empty()))
+
+  @sheets.get(symbol) else Sheet()
+}
 
 pub fn Hand.samples(self, symbol: Str) -> List<Sample> {
   claim every sample in result {
