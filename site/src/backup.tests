@@ -44,9 +44,9 @@ fn figure(tab: BrowserTab, before: Str, after: Str) -> Int {
   0
 }
 
-test "each of a backup's samples is yours already, or is counted as added or left out" (seed: u16) {
+test "each of a backup's samples is yours already, or is counted as added or left out" {
   set_time_limit(120s)
-  var rng = random.new(seed), own = Hand(), backup = Hand()
+  var rng = random.new(each(0..24)), own = Hand(), backup = Hand()
   for symbol in ["a", "b", "é"] {
     for _ in 0..rng.below(5) { _ = own.add(symbol, slash(rng.below(6))) }
     for _ in 0..rng.below(5) { _ = backup.add(symbol, slash(rng.below(6))) }

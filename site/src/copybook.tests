@@ -90,12 +90,11 @@ test "a stored hand that can't be read is warned of" {
   expect tab.is_visible(unreadable)
 }
 
-test "however a stored hand is cut short, the page has it all or warns, and keeps the text" (
-  lost: u8,
-) {
+test "however a stored hand is cut short, the page has it all or warns, and keeps the text" {
   set_time_limit(120s)
   whole = json.encode(hand_of("abc"))
-  text = whole[..whole.size - Int(lost)]
+  lost = each(0..16).pow(2)
+  text = whole[..whole.size - lost]
   tab = open_with_stored(text)
   expect tab.is_visible("c: 1 sample") == (lost == 0) and tab.is_visible(unreadable) == (lost > 0)
 

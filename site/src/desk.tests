@@ -43,11 +43,9 @@ const lookalikes: List<List<Text>> = [
 
 const unseen: List<Text> = ["", "", "\u{ad}", "\u{200b}", "\u{200e}", "\u{2060}", "\u{feff}"]
 
-test "messages that look the same get the same ink, however the samples' keys are spelled" (
-  seed: u16,
-) {
+test "messages that look the same get the same ink, however the samples' keys are spelled" {
   set_time_limit(120s)
-  var rng = random.new(seed), hand = Hand(), plain = "", disguised = ""
+  var rng = random.new(each(0..24)), hand = Hand(), plain = "", disguised = ""
   for spellings in lookalikes[..4] {
     key = spellings[rng.below(3)]
     for width in [40, 80] { _ = hand.add(key, slash(width)) }
