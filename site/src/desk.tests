@@ -27,6 +27,12 @@ test "a soft hyphen in pasted text doesn't put a space in a word" {
   expect ink_for(tab, "hel\u{ad}lo") == ink_for(tab, "hello")
 }
 
+test "an unseen direction mark is left out, and refuses nothing" {
+  tab = open_tab("/")
+  ink = ink_for(tab, each("\u{200f}", "\u{61c}", "\u{202e}", "\u{2067}") + "Hello")
+  expect ink.size == 5 and ink == ink_for(tab, "Hello")
+}
+
 test "a character that has a sample isn't asked for again when it's encoded another way" {
   tab = open_with(hand_of("é"))
   expect ink_for(tab, each("e\u{301}", "♥\u{fe0f}", "f\u{200c}")).size == 1

@@ -1,4 +1,6 @@
+import json
 import test_tabs { BrowserTab, css, open_tab }
+import ./fixtures { hand_of }
 import ./reading { draw, points_of, written }
 
 with test_tabs
@@ -63,4 +65,45 @@ test "the alphabet picks up where it was left" {
   expect tab.attribute("My own", "aria-pressed") == "true"
   tab.click("Write my alphabet")
   expect tab.texts(css("dialog h2")) == ["Write a small b"]
+}
+
+fn set_message(tab: BrowserTab, message: Str) {
+  tab.type("Your message", "")
+  tab.paste("Your message", message)
+}
+
+// The card's one slip gives this reason. There's no note to save, and nothing is asked for.
+fn expect_refused(tab: BrowserTab, reason: Str) {
+  expect tab.count(css(".slip")) == 1 and tab.texts(css(".slip p")) == [reason]
+  expect written(tab) == ""
+  expect tab.is_disabled("Save the card") and tab.is_disabled("Save as SVG")
+  expect tab.count(css(".wanted, .slip button")) == 0
+}
+
+const wrong_way = "This page only writes from left to right. Take out:"
+
+test "Hebrew is refused, and a missing sample is only asked for once it's gone" {
+  tab = open_tab("/")
+  set_message(tab, "Dear Zoë, מזל טוב")
+  expect_refused(tab, wrong_way)
+  expect tab.texts(css(".slip li")) == ["מ", "ז", "ל", "ט", "ו", "ב"]
+  set_message(tab, "Dear Zoë, ")
+  expect tab.texts(css(".wanted li")) == ["ë"] and tab.is_visible("Write 1 character")
+}
+
+test "Arabic is refused though it has its samples, and they stay in the backup" {
+  hand = json.encode(hand_of("سلام"))
+  tab = open_tab("/")
+  tab.store(:unsent, "hand", hand)
+  tab.click(each("Borrow Edith’s", "My own"))
+  set_message(tab, "سلام")
+  expect_refused(tab, wrong_way)
+  tab.click("Back up my hand")
+  expect tab.downloads()[0].text() == hand
+}
+
+test "Cyrillic is asked for like any other letters" {
+  tab = open_tab("/")
+  set_message(tab, "Привет")
+  expect tab.texts(css(".wanted li")) == ["П", "р", "и", "в", "е", "т"]
 }
