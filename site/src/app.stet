@@ -7,6 +7,7 @@ import ./copybook
 import ./desk
 import ./dial { Dial }
 import ./lesson { LessonDialog }
+import ./obstacle { most_characters }
 import ./tools { JoinsLegend, SavingTools, WritingTools }
 
 view Page() {
@@ -40,7 +41,9 @@ view Page() {
 view Message() {
   <div class="message">
     <label class="caption" for="message">"Your message"</label>
-    <small class.danger={desk.is_too_long}>"{desk.typed.size} / {desk.most_characters}"</small>
+    <small class.danger={desk.obstacle is some(:too_long(_))}>
+      "{desk.typed.size} / {most_characters}"
+    </small>
     <textarea id="message" value={desk.message} on.input={desk.set_message(value)}></textarea>
   </div>
 }

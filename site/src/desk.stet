@@ -4,18 +4,15 @@ import storage
 import ./copybook
 import ./edith
 import ./manner { Humanity, Manner }
-import ./note { compose }
+import ./obstacle { Obstacle, note_for }
 import ./script
 import ./stationery { Stationery }
-import ./symbols
 
 const first_message = """
   Dear Website,
   I have clicked on all the traffic lights. I have found the little buses. Please accept this note as proof.
   Yours in the flesh, Edith
   """
-
-pub const most_characters = 400
 
 pub type Writer = edith | me
 
@@ -44,15 +41,8 @@ pub var shows_joins = false
 live writing_hand = if @writer == :me { copybook.own } else { edith.borrow(copybook.own) }
 
 pub live typed = script.characters(@writing_hand, @message)
-pub live is_blank = not @typed.any(symbol => symbols.needs_ink(symbol))
-pub live is_too_long = @typed.size > most_characters
-pub live missing = script.missing(@writing_hand, @typed)
-
-pub live note = if @is_blank or @is_too_long {
-  none
-} else {
-  compose(@writing_hand, @typed, Manner.at(@humanity), @seed)
-}
+pub live obstacle = Obstacle.first(@writing_hand, @typed)
+pub live note = note_for(@writing_hand, @typed, Manner.at(@humanity), @seed)
 
 pub fn set_message(text: Str) { @draft.change(it => it.message = text) }
 pub fn turn_dial(setting: Humanity) { @draft.change(it => it.humanity = setting) }

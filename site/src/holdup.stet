@@ -4,22 +4,20 @@ import ./desk
 
 pub view Holdup() {
   <div class="holdup" role="status">
-    if desk.is_too_long {
-      extra = desk.typed.size - desk.most_characters
-      <Slip title="That’s a letter, not a card.">
+    match desk.obstacle {
+      none => {}
+      some(:too_long(extra)) => <Slip title="That’s a letter, not a card.">
         <p>"Take out {extra.with_noun("character", "characters")}, and it will fit."</p>
       </Slip>
-    } else if desk.is_blank {
-      <Slip title="Lost for words? How human.">
+      some(:blank) => <Slip title="Lost for words? How human.">
         <p>"Type a message, and it will be written here."</p>
       </Slip>
-    } else if not desk.missing.is_empty() {
-      <Slip title="First, show me how you write…">
+      some(:missing(symbols)) => <Slip title="First, show me how you write…">
         <ul class="wanted">
-          for symbol in desk.missing { <li>{symbol}</li> }
+          for symbol in symbols { <li>{symbol}</li> }
         </ul>
-        <button class="primary" on.click={copybook.open(desk.missing)}>
-          "Write {desk.missing.size.with_noun("character", "characters")}"
+        <button class="primary" on.click={copybook.open(symbols)}>
+          "Write {symbols.size.with_noun("character", "characters")}"
         </button>
       </Slip>
     }
