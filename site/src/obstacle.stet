@@ -2,8 +2,8 @@
 import ./hand { Hand }
 import ./manner { Manner }
 import ./note { Note, compose }
-import ./script
-import ./symbols { needs_ink }
+import ./script { lacks }
+import ./symbols { is_right_to_left_letter, needs_ink }
 
 pub const most_characters = 400
 
@@ -11,6 +11,13 @@ pub type Obstacle = too_long(extra: Int) | blank | missing(symbols: List<Text>)
 
 // If a message has several, this is the one to deal with first.
 pub fn Obstacle.first(hand: Hand, typed: [Text]) -> Obstacle? {
+  claim (result is none) == (suits_a_card(typed) and not typed.any(symbol => lacks(hand, symbol)))
+
+  // Samples are asked for just when they're all that a message needs.
+  claim (result is some(:missing(_)))
+    == (suits_a_card(typed) and typed.any(symbol => lacks(hand, symbol)))
+  claim if result is some(:missing(wanted)) { wanted == script.missing(hand, typed) }
+
   if typed.size > most_characters { return :too_long(typed.size - most_characters) }
   if not typed.any(symbol => needs_ink(symbol)) { return :blank }
 
@@ -20,5 +27,22 @@ pub fn Obstacle.first(hand: Hand, typed: [Text]) -> Obstacle? {
 
 // The note to show and save, unless something stands in its way.
 pub fn note_for(hand: Hand, typed: [Text], manner: Manner, seed: Int) -> Note? {
+  // The card has either a note or a reason, and the note is the one that was composed.
+  claim (result is none) == (Obstacle.first(hand, typed) is not none)
+  claim result is none or identical(result, compose(hand, typed, manner, seed))
+
+  // Nobody gets a card that reads backward.
+  claim if result is some(note) {
+    every letter in note.letters { not runs_right_to_left(letter.pick.symbol) }
+  }
+
   if Obstacle.first(hand, typed) is none { compose(hand, typed, manner, seed) } else { none }
 }
+
+spec fn suits_a_card(typed: [Text]) -> Bool {
+  typed.size <= 400
+    and typed.any(symbol => needs_ink(symbol))
+    and not typed.any(symbol => runs_right_to_left(symbol))
+}
+
+spec fn runs_right_to_left(symbol: Str) -> Bool { symbol.char_list().any(is_right_to_left_letter) }

@@ -38,3 +38,12 @@ fn is_visible(character: Char) -> Bool {
 pub fn is_line_break(symbol: Str) -> Bool {
   symbol is "\n" | "\r\n" | "\r" | "\u{2028}" | "\u{2029}"
 }
+
+// Unicode sets these blocks aside for the scripts that run from right to left.
+pub fn is_right_to_left_letter(character: Char) -> Bool {
+  match character {
+    '\u{590}'..='\u{8ff}' | '\u{fb1d}'..='\u{fdff}' | '\u{fe70}'..='\u{feff}'
+      | '\u{10800}'..='\u{10fff}' | '\u{1e800}'..='\u{1efff}' => unicode.is_letter(character)
+    else => false
+  }
+}

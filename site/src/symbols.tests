@@ -45,3 +45,27 @@ test "spelling plainly keeps different characters apart" {
   symbol = each("e", "E", "é", "²", "ﬁ", "’", "👩‍👧", "1\u{fe0f}\u{20e3}", scotland)
   expect plain(symbol) == symbol
 }
+
+const right_to_left_scripts = """
+  Adlam Arabic Avestan Chorasmian Cypriot Elymaic Garay Hanifi_Rohingya Hatran Hebrew
+  Imperial_Aramaic Inscriptional_Pahlavi Inscriptional_Parthian Kharoshthi Lydian Mandaic
+  Manichaean Mende_Kikakui Meroitic_Cursive Meroitic_Hieroglyphs Nabataean Nko Old_Hungarian
+  Old_North_Arabian Old_Sogdian Old_South_Arabian Old_Turkic Old_Uyghur Palmyrene Phoenician
+  Psalter_Pahlavi Samaritan Sidetic Sogdian Syriac Thaana Yezidi
+  """
+
+// Several of those scripts share this letter, so Unicode gives it to none of them.
+const tatweel = '\u{640}'
+
+test "in all of Unicode, just the letters of those scripts run from right to left" {
+  set_time_limit(120s)
+  scripts = right_to_left_scripts.words().list().map(name => {
+    unicode.Script.from_name(name.lower_ascii()) else panic("there's no such script")
+  })
+
+  for code in 0..=0x10ffff {
+    character = Char.of(code) else continue
+    is_theirs = scripts.has(unicode.script(character)) or character == tatweel
+    expect is_right_to_left_letter(character) == (is_theirs and unicode.is_letter(character))
+  }
+}
