@@ -15,7 +15,7 @@
 
 .slip h2 { font-size: clamp(1.15rem, 3vw, 1.6rem) }
 
-.wanted {
+.characters {
   display: flex;
   flex-wrap: wrap;
   justify-content: center;
@@ -27,7 +27,7 @@
   list-style: none;
 }
 
-.wanted li {
+.characters li {
   min-width: 1.5em;
   margin: 0;
   border-radius: 4px;

@@ -27,7 +27,7 @@ pub fn takes_room(symbol: Str) -> Bool {
 // Spaces, line breaks and invisible characters leave no ink, so nobody is asked to write them.
 pub fn needs_ink(symbol: Str) -> Bool { unicode.trim(symbol).char_list().any(is_visible) }
 
-// Whether a note could ever ask for a sample of this text.
+// Whether this text is one visible character, and so can have samples.
 pub fn is_writable(text: Str) -> Bool { split(text).size == 1 and needs_ink(text) }
 
 fn is_visible(character: Char) -> Bool {
