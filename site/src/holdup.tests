@@ -107,3 +107,37 @@ test "Cyrillic is asked for like any other letters" {
   set_message(tab, "Привет")
   expect tab.texts(css(".wanted li")) == ["П", "р", "и", "в", "е", "т"]
 }
+
+fn love(lines: Size) -> Text { List.filled(lines, "Love").join("\n") }
+
+test "20 lines are written, whatever blank lines are around them" {
+  set_time_limit(120s)
+  blanks = "\n".repeat(30)
+  message = each(love(20), blanks + love(20) + blanks, "a" + "\n".repeat(19) + "b")
+  tab = open_tab("/")
+  set_message(tab, message)
+  expect written(tab) == message and tab.count(css(".slip")) == 0
+  expect tab.is_enabled("Save the card") and tab.is_enabled("Save as SVG")
+}
+
+test "past 20 lines, the slip says how many to take out" {
+  tab = open_tab("/")
+  set_message(tab, love(21))
+  expect_refused(tab, "Take out 1 line, and it will fit.")
+  set_message(tab, love(40))
+  expect_refused(tab, "Take out 20 lines, and it will fit.")
+}
+
+test "blank lines between two letters count, and that's said before a sample is asked for" {
+  tab = open_tab("/")
+  set_message(tab, "a" + "\n".repeat(20) + each("b", "é"))
+  expect_refused(tab, "Take out 1 line, and it will fit.")
+}
+
+test "too many characters comes before right to left, and that before too many lines" {
+  tab = open_tab("/")
+  set_message(tab, "a" + "\n".repeat(20) + "ב")
+  expect_refused(tab, wrong_way)
+  tab.paste("Your message", "é".repeat(379))
+  expect_refused(tab, "Take out 1 character, and it will fit.")
+}
