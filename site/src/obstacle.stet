@@ -3,7 +3,7 @@ import ./hand { Hand }
 import ./manner { Manner }
 import ./note { Note, compose }
 import ./script { lacks }
-import ./symbols { is_right_to_left_letter, needs_ink }
+import ./symbols { is_line_break, is_right_to_left_letter, needs_ink }
 
 pub const most_characters = 400
 
@@ -64,10 +64,12 @@ pub fn note_for(hand: Hand, typed: [Text], manner: Manner, seed: Int) -> Note? {
   claim (result is none) == (Obstacle.first(hand, typed) is not none)
   claim result is none or identical(result, compose(hand, typed, manner, seed))
 
-  // Nobody gets a card that reads backward.
+  // Nobody gets a card that reads backward, or that has too many lines to read.
   claim if result is some(note) {
     every letter in note.letters { not runs_right_to_left(letter.pick.symbol) }
   }
+
+  claim if result is some(note) { fits_in_lines(note.letters.map(it => it.pick.symbol), 20) }
 
   if Obstacle.first(hand, typed) is none { compose(hand, typed, manner, seed) } else { none }
 }
@@ -76,6 +78,18 @@ spec fn suits_a_card(typed: [Text]) -> Bool {
   typed.size <= 400
     and typed.any(symbol => needs_ink(symbol))
     and not typed.any(symbol => runs_right_to_left(symbol))
+    and fits_in_lines(typed, 20)
 }
 
 spec fn runs_right_to_left(symbol: Str) -> Bool { symbol.char_list().any(is_right_to_left_letter) }
+
+// No two visible characters have that many line breaks between them.
+spec fn fits_in_lines(typed: [Text], lines: Int) -> Bool {
+  every to in 0..typed.size {
+    every from in 0..=to {
+      if needs_ink(typed[from]) and needs_ink(typed[to]) {
+        typed[from..to].count(symbol => is_line_break(symbol)) < lines
+      }
+    }
+  }
+}
