@@ -15,6 +15,9 @@ pub view Holdup() {
           for letter in letters { <li>"{letter}"</li> }
         </ul>
       </Slip>
+      some(:too_many_lines(extra)) => <Slip title="That would be too small to read.">
+        <p>"Take out {extra.with_noun("line", "lines")}, and it will fit."</p>
+      </Slip>
       some(:blank) => <Slip title="Lost for words? How human.">
         <p>"Type a message, and it will be written here."</p>
       </Slip>

@@ -6,10 +6,12 @@ import ./script { lacks }
 import ./symbols { is_line_break, is_right_to_left_letter, needs_ink }
 
 pub const most_characters = 400
+const most_lines = 20
 
 pub type Obstacle =
   | too_long(extra: Int)
   | right_to_left(letters: List<Char>)
+  | too_many_lines(extra: Int)
   | blank
   | missing(symbols: List<Text>)
 
@@ -19,8 +21,17 @@ pub fn Obstacle.first(hand: Hand, typed: [Text]) -> Obstacle? {
 
   // Each reason is given just when it's true, and none before it is.
   claim (result is some(:too_long(_))) == (typed.size > 400)
-  claim (result is some(:right_to_left(_)))
-    == (typed.size <= 400 and typed.any(symbol => runs_right_to_left(symbol)))
+  claim (result is some(:right_to_left(_))) == (typed.size <= 400 and typed.any(runs_right_to_left))
+  claim (result is some(:too_many_lines(_)))
+    == (typed.size <= 400
+      and result is not some(:right_to_left(_))
+      and not fits_in_lines(typed, 20))
+
+  // It asks for just what has to go.
+  claim if result is some(:right_to_left(letters)) { letters == right_to_left_letters(typed) }
+  claim if result is some(:too_many_lines(extra)) {
+    fits_in_lines(typed, 20 + extra) and not fits_in_lines(typed, 20 + extra - 1)
+  }
 
   // Samples are asked for just when they're all that a message needs.
   claim (result is some(:missing(_)))
@@ -31,7 +42,10 @@ pub fn Obstacle.first(hand: Hand, typed: [Text]) -> Obstacle? {
 
   letters = right_to_left_letters(typed)
   if not letters.is_empty() { return :right_to_left(letters) }
-  if not typed.any(symbol => needs_ink(symbol)) { return :blank }
+
+  lines = line_count(typed)
+  if lines > most_lines { return :too_many_lines(lines - most_lines) }
+  if not typed.any(needs_ink) { return :blank }
 
   wanted = script.missing(hand, typed)
   if wanted.is_empty() { none } else { :missing(wanted) }
@@ -58,6 +72,25 @@ fn right_to_left_letters(typed: [Text]) -> List<Char> {
   letters
 }
 
+// Lines count from the first that has a visible character to the last.
+fn line_count(typed: [Text]) -> Int {
+  claim fits_in_lines(typed, result) and (result == 0 or not fits_in_lines(typed, result - 1))
+
+  first = typed.find_where(needs_ink) else return 0
+  last = typed.find_last_where(needs_ink) else return 0
+
+  // No part of that stretch has more line breaks than the whole.
+  prove every to in first..=last {
+    every from in first..=to {
+      typed[from..to].count(is_line_break) <= typed[first..last].count(is_line_break)
+    }
+  } by {
+    prove typed[first..last] == typed[first..from] + typed[from..to] + typed[to..last]
+  }
+
+  typed[first..last].count(is_line_break) + 1
+}
+
 // The note to show and save, unless something stands in its way.
 pub fn note_for(hand: Hand, typed: [Text], manner: Manner, seed: Int) -> Note? {
   // The card has either a note or a reason, and the note is the one that was composed.
@@ -76,8 +109,8 @@ pub fn note_for(hand: Hand, typed: [Text], manner: Manner, seed: Int) -> Note? {
 
 spec fn suits_a_card(typed: [Text]) -> Bool {
   typed.size <= 400
-    and typed.any(symbol => needs_ink(symbol))
-    and not typed.any(symbol => runs_right_to_left(symbol))
+    and typed.any(needs_ink)
+    and not typed.any(runs_right_to_left)
     and fits_in_lines(typed, 20)
 }
 
@@ -88,7 +121,7 @@ spec fn fits_in_lines(typed: [Text], lines: Int) -> Bool {
   every to in 0..typed.size {
     every from in 0..=to {
       if needs_ink(typed[from]) and needs_ink(typed[to]) {
-        typed[from..to].count(symbol => is_line_break(symbol)) < lines
+        typed[from..to].count(is_line_break) < lines
       }
     }
   }

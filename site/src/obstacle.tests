@@ -1,3 +1,4 @@
+import random
 import ./edith { ediths_hand }
 
 fn obstacle_to(message: Str) -> Obstacle? {
@@ -22,4 +23,27 @@ test "no right-to-left letter slips through as its spelling is made plain" {
       expect Obstacle.first(Hand(), typed) is some(:right_to_left([_]))
     }
   }
+}
+
+const line_breaks: List<Text> = ["\n", "\r\n", "\r", "\u{2028}", "\u{2029}"]
+const blank_lines: List<Text> = ["", " ", "\t\u{a0}", "\u{200f}"]
+
+test "lines count from the first visible one to the last, however they're broken" (seed: u16) {
+  var rng = random.new(seed)
+  (before, counted, after) = (rng.below(25), 15 + rng.below(12), rng.below(25))
+  var lines =
+    List.filled_by(before + counted + after, _ => blank_lines[rng.below(blank_lines.size)])
+  for place in [0, rng.below(counted), counted - 1] { lines[before + place] += "a b " }
+
+  found = obstacle_to(lines.join(line_breaks[rng.below(line_breaks.size)]))
+  expect found == if counted > 20 { some(Obstacle.too_many_lines(counted - 20)) } else { none }
+}
+
+test "rows that the page wraps don't count as lines" {
+  typed = script.characters(ediths_hand, "a\n".repeat(19) + "mmm ".repeat(90) + "m")
+  note = note_for(ediths_hand, typed, Manner.at(25), 1) else panic("it was refused")
+
+  // The pen goes back to the left partway through the 20th line.
+  starts = note.letters.filter_map(letter => letter.ink.entry_point())
+  expect starts[20..].any(start => start.x < starts[20].x)
 }
