@@ -76,6 +76,37 @@ test "an unsaved sample and another tab's save don't erase each other" {
   expect tab.is_visible("c: 1 sample")
 }
 
+const way_out = "If trying again doesn’t work, back them up, reload, and add the backup."
+
+fn write_c_in_another_tab() {
+  other = open_tab("/")
+  other.click("c: 0 samples")
+  draw(other, 1, [(150, 0)])
+  expect not other.is_visible(warning)
+}
+
+// Does as the warning says. The last reload leaves only what was really saved.
+fn take_the_way_out(tab: BrowserTab) {
+  expect tab.is_visible(warning) and tab.has_text(css(".unsaved"), way_out)
+  tab.click("Back them up")
+  backup = tab.downloads()[0].body
+  tab.reload()
+  tab.add_file("hand.json", "application/json", backup)
+  tab.type(css("input[type=file]"), "hand.json")
+  expect becomes_true(2s, () => tab.is_visible("Added 1 sample.")) and not tab.is_visible(warning)
+  tab.reload()
+}
+
+test "when another tab's save stops Try again from working, the warning gives the way out" {
+  set_time_limit(120s)
+  tab = write_past_the_limit()
+  tab.set_storage_full(false)
+  write_c_in_another_tab()
+  tab.click("Try again")
+  take_the_way_out(tab)
+  expect tab.is_visible("b: 1 sample") and tab.is_visible("c: 1 sample")
+}
+
 const unreadable = "Your saved samples couldn’t be read."
 
 fn open_with_stored(text: Str) -> BrowserTab {
