@@ -80,7 +80,7 @@ const way_out = "If trying again doesn’t work, back them up, reload, and add t
 
 fn write_c_in_another_tab() {
   other = open_tab("/")
-  other.click("c: 0 samples")
+  other.click(css(`[aria-label^="c:"]`))
   draw(other, 1, [(150, 0)])
   expect not other.is_visible(warning)
 }
@@ -105,6 +105,26 @@ test "when another tab's save stops Try again from working, the warning gives th
   tab.click("Try again")
   take_the_way_out(tab)
   expect tab.is_visible("b: 1 sample") and tab.is_visible("c: 1 sample")
+}
+
+type Meanwhile = other_tab_saves | try_again | close_lesson
+
+test "whatever follows a failed save, doing as the warning says keeps every sample" {
+  set_time_limit(120s)
+  events = [Meanwhile.all[each(0..3)], Meanwhile.all[each(0..3)], :try_again]
+  tab = write_past_the_limit()
+  tab.set_storage_full(false)
+  for event in events {
+    match event {
+      :other_tab_saves => write_c_in_another_tab()
+      :try_again => if tab.is_visible(warning) { tab.click("Try again") }
+      :close_lesson => tab.press("escape")
+    }
+  }
+
+  if tab.is_visible(warning) { take_the_way_out(tab) } else { tab.reload() }
+  expect tab.is_visible("a: 1 sample") and tab.is_visible("b: 1 sample")
+  expect tab.is_visible("c: 1 sample") == events.has(:other_tab_saves)
 }
 
 const unreadable = "Your saved samples couldn’t be read."
