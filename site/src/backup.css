@@ -14,3 +14,9 @@
 
 p { flex: 1 1 18rem; margin: 0 }
 strong { color: var(--red) }
+
+/* In a low window, this leaves room for the lesson's boxes. */
+@media (max-height: 38rem) {
+  .unsaved { margin-top: 0.25rem; padding: 0.3rem 0.6rem; font-size: 0.75rem; line-height: 1.25 }
+  .unsaved p { flex-basis: 14rem }
+}

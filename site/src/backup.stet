@@ -17,13 +17,15 @@ pub view Backup() {
   </uploads.FileButton>
 }
 
-// This stays for as long as there are samples that a reload would lose.
+// This stays for as long as there are samples that a reload would lose. Once another tab has saved,
+// trying again goes on failing, so as not to erase that tab's work.
 pub view UnsavedWarning() {
   if copybook.is_unsaved {
     <div class="unsaved" role="alert">
       <p>
         <strong>"Your latest samples aren’t saved."</strong>
         " They’ll be gone when you leave this page. The browser’s storage may be full."
+        " If trying again doesn’t work, back them up, reload, and add the backup."
       </p>
       <button on.click={back_up()}>"Back them up"</button>
       <button on.click={copybook.save_again()}>"Try again"</button>
