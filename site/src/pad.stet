@@ -37,6 +37,10 @@ pub view Pad(sample: Sample, box: BoxIndex, edit pointers: Pointers, on.stroke: 
 }
 
 fn tool_of(event: PointerEvent) -> Tool {
+  // A palm is only ignored if it's taken for a finger, and the pen for a stylus.
+  claim (result == :finger) == event.touch
+  claim (result == :stylus) == (event.pen and not event.touch)
+
   if event.touch { :finger } else if event.pen { :stylus } else { :mouse }
 }
 
