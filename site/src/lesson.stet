@@ -14,6 +14,9 @@ pub view LessonDialog(lesson: Lesson, on.close) {
   task turn_sheet {
     restart on lesson.at
 
+    // A stylus is remembered from sheet to sheet.
+    claim @pointers.has_stylus == old @pointers.has_stylus
+
     @pointers.drop_stroke()
   }
 

@@ -10,7 +10,7 @@ pub data Tracing { pointer: Int, tool: Tool, box: BoxIndex, spots: Stroke }
 
 // Which pointer is writing. A lesson's boxes share one of these, since a palm often rests on the
 // box beside the stylus.
-pub type Pointers { pub readonly tracing: Tracing? = none, has_stylus: Bool = false }
+pub type Pointers { pub readonly tracing: Tracing? = none, pub readonly has_stylus: Bool = false }
   // For someone who writes with a stylus, any touch is a resting hand.
   claim if @has_stylus { @tracing?.tool != :finger }
 
@@ -19,6 +19,9 @@ pub fn Pointers.new() -> Pointers { Pointers {} }
 // A second finger is ignored, but a stylus takes over from a resting palm.
 pub fn Pointers.press(edit self, pointer: Int, tool: Tool, box: BoxIndex, spot: Spot) {
   claim @has_stylus == (old @has_stylus or tool == :stylus)
+
+  // After a stylus, a finger changes nothing.
+  claim if tool == :finger and @has_stylus { identical(self, old self) }
 
   // A stylus or a mouse always writes, and so does a first finger when there's no stylus.
   claim if tool != :finger or (old @tracing is none and not @has_stylus) {
@@ -31,16 +34,25 @@ pub fn Pointers.press(edit self, pointer: Int, tool: Tool, box: BoxIndex, spot: 
 }
 
 pub fn Pointers.drag(edit self, pointer: Int, spot: Spot) {
+  claim @has_stylus == old @has_stylus
+
   if edit @tracing is some(held) and held.pointer == pointer { held.move_to(spot) }
 }
 
 // Gives the finished stroke, if this is the pointer that was writing.
 pub fn Pointers.lift(edit self, pointer: Int, spot: Spot) -> Stroke? {
+  claim @has_stylus == old @has_stylus
+  claim (result is not none) == ((old @tracing)?.pointer == pointer)
+
   if @tracing?.pointer != pointer { return none }
   (try @tracing.take()).lift_at(spot)
 }
 
-pub fn Pointers.drop_stroke(edit self) { @tracing = none }
+pub fn Pointers.drop_stroke(edit self) {
+  claim @has_stylus == old @has_stylus
+
+  @tracing = none
+}
 
 fn Tracing.move_to(edit self, spot: Spot) {
   if @is_away_from(spot, smallest_move) { @spots.push(spot) }
