@@ -55,8 +55,8 @@ h1, h2 { font-family: var(--font-heading); font-weight: 500; letter-spacing: -0.
 
 .message textarea {
   grid-column: 1 / -1;
-  field-sizing: fixed;
-  height: 8.5rem;
+  min-height: 8.5rem;
+  max-height: none;
   background: var(--paper);
   font: 0.875rem/1.45 ui-monospace, Menlo, Consolas, "Liberation Mono", monospace;
 }
@@ -129,5 +129,5 @@ h1, h2 { font-family: var(--font-heading); font-weight: 500; letter-spacing: -0.
 @media (max-width: 56rem) {
   .desk { grid-template-columns: minmax(0, 1fr); gap: 1.25rem }
   .result { order: -1 }
-  .message textarea { height: 10rem; font-size: 1rem }
+  .message textarea { min-height: 10rem; font-size: 1rem }
 }

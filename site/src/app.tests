@@ -75,6 +75,18 @@ test "the page and the lesson fit a phone" {
   expect tab.bounding_boxes(css(".pad")).all(box => box.width >= 140.0)
 }
 
+test "the message box grows to show every line, and never widens" {
+  tab = open_tab("/")
+  tab.resize(each(360, 1280), 740)
+  tab.type("Your message", "")
+  empty = tab.bounding_box("Your message")
+
+  // A line is at least 20 pixels high.
+  tab.paste("Your message", "Love\n".repeat(39) + "m".repeat(100))
+  full = tab.bounding_box("Your message")
+  expect empty.height >= 130.0 and full.height >= 42.0 * 20.0 and full.width == empty.width
+}
+
 test "nothing that someone does at random breaks the page" {
   set_time_limit(120s)
   tab = open_tab("/")
