@@ -27,6 +27,15 @@ pub fn takes_room(symbol: Str) -> Bool {
 // Spaces, line breaks and invisible characters leave no ink, so nobody is asked to write them.
 pub fn needs_ink(symbol: Str) -> Bool { unicode.trim(symbol).char_list().any(is_visible) }
 
+// Whether some text has any visible character.
+pub fn has_ink(text: Str) -> Bool {
+  for symbol in unicode.graphemes(text) {
+    if needs_ink(symbol) { return true }
+  }
+
+  false
+}
+
 // Whether this text is one visible character, and so can have samples.
 pub fn is_writable(text: Str) -> Bool { split(text).size == 1 and needs_ink(text) }
 
