@@ -29,6 +29,21 @@ pub view Holdup() {
           "Write {symbols.size.with_noun("character", "characters")}"
         </button>
       </Slip>
+      some(:too_many_cards(extra)) => <Slip title="Nobody has that many friends.">
+        <p>"Take out {extra.with_noun("card", "cards")}, and the rest will be written."</p>
+      </Slip>
+      some(:unknown_name(name)) => <Slip title="That isn’t on the list.">
+        <p>"No column is named “" <bdi>{name}</bdi> "”."</p>
+      </Slip>
+      some(:ambiguous_name(name)) => <Slip title="Which one?">
+        <p>"More than one column is named “" <bdi>{name}</bdi> "”."</p>
+      </Slip>
+      some(:stray_text) => <Slip title="This line has too much to say.">
+        <p>"It has text beyond the last column."</p>
+      </Slip>
+      some(:empty_cell(column)) => <Slip title="That would leave a gap.">
+        <p>"This line’s “" <bdi>{column}</bdi> "” is empty."</p>
+      </Slip>
     }
   </div>
 }

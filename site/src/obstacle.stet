@@ -14,6 +14,12 @@ pub type Obstacle =
   | too_many_lines(extra: Int)
   | blank
   | missing(symbols: List<Text>)
+  // The rest are only for the cards of a stack.
+  | too_many_cards(extra: Int)
+  | unknown_name(name: Text)
+  | ambiguous_name(name: Text)
+  | stray_text
+  | empty_cell(column: Text)
 
 // If a message has several, this is the one to deal with first.
 pub fn Obstacle.first(hand: Hand, typed: [Text]) -> Obstacle? {

@@ -1,0 +1,97 @@
+// A stack is one message, to be written on a card for each line of a guest list.
+import ./form { Field, Form }
+import ./guests { GuestList }
+import ./hand { Hand }
+import ./obstacle { Obstacle }
+import ./script
+
+const most_cards = 100
+
+pub data Stack { form: Form, list: GuestList }
+
+pub fn Stack.of(message: Str, list: GuestList) -> Stack {
+  claim identical(result.form, Form.of(message, list.columns)) and identical(result.list, list)
+
+  Stack { form: Form.of(message, list.columns), list }
+}
+
+pub fn Stack.size(self) -> Size { @list.lines.size }
+
+// The characters of one card.
+pub fn Stack.typed(self, hand: Hand, card: Size) -> List<Text> {
+  claim result == script.characters(hand, @form.filled(@list.lines[card]))
+
+  script.characters(hand, @form.filled(@list.lines[card]))
+}
+
+// The reason that no card at all is written, if there is one.
+pub fn Stack.refusal(self) -> Obstacle? {
+  claim (result is none) == (@size() <= 100 and @form.fields.all(field => field.columns.size == 1))
+  claim if @size() > 100 { result == some(:too_many_cards(@size() - 100)) }
+  claim if @size() <= 100 and result is some(reason) {
+    any field in @form.fields {
+      (field.columns.size == 0 and reason == :unknown_name(field.name))
+        or (field.columns.size > 1 and reason == :ambiguous_name(field.name))
+    }
+  }
+
+  if @size() > most_cards { return :too_many_cards(@size() - most_cards) }
+  field = try @form.fields.first_where(field => field.columns.size != 1)
+  if field.columns.is_empty() { :unknown_name(field.name) } else { :ambiguous_name(field.name) }
+}
+
+// The first reason that a card isn't written.
+pub fn Stack.obstacle(self, hand: Hand, card: Size) -> Obstacle? {
+  claim match @refusal() {
+    some(reason) => result == some(reason)
+    none => {
+      line = @list.lines[card]
+      if line.size > @list.columns.size {
+        result == some(:stray_text)
+      } else if @form.fields.any(field => field.cell(line).is_empty()) {
+        any field in @form.fields {
+          field.cell(line).is_empty()
+            and result == some(:empty_cell(@list.columns[field.columns[0]]))
+        }
+      } else {
+        result == Obstacle.first(hand, @typed(hand, card))
+      }
+    }
+  }
+
+  if @refusal() is some(reason) { return reason }
+
+  line = @list.lines[card]
+  if line.size > @list.columns.size { return :stray_text }
+  if @form.fields.first_where(field => field.cell(line).is_empty()) is some(field) {
+    return :empty_cell(@list.columns[field.columns[0]])
+  }
+
+  Obstacle.first(hand, @typed(hand, card))
+}
+
+pub fn Stack.obstacles(self, hand: Hand) -> List<Obstacle?> {
+  claim result.size == @size()
+  claim every card in 0..@size() { result[card] == @obstacle(hand, card) }
+
+  List.filled_by(@size(), card => @obstacle(hand, card))
+}
+
+// One lesson for all the cards that only lack samples, in order of first use.
+pub fn lesson_for(obstacles: [Obstacle?]) -> List<Text> {
+  claim every symbol: Text {
+    result.has(symbol) == obstacles.any(it => it is some(:missing(lacked)) and lacked.has(symbol))
+  }
+
+  claim every later in 0..result.size { not result[..later].has(result[later]) }
+
+  var wanted = List<Text>()
+  for obstacle in obstacles {
+    some(:missing(lacked)) = obstacle else continue
+    for symbol in lacked {
+      if not wanted.has(symbol) { wanted.push(symbol) }
+    }
+  }
+
+  wanted
+}
