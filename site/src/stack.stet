@@ -1,9 +1,12 @@
 // A stack is one message, to be written on a card for each line of a guest list.
-import ./form { Field, Form }
+import ./form { Form }
 import ./guests { GuestList }
 import ./hand { Hand }
-import ./obstacle { Obstacle }
+import ./manner { Manner }
+import ./note { Note }
+import ./obstacle { Obstacle, note_for }
 import ./script
+import ./sittings { Rewrites, seed_of }
 
 const most_cards = 100
 
@@ -75,6 +78,43 @@ pub fn Stack.obstacles(self, hand: Hand) -> List<Obstacle?> {
   claim every card in 0..@size() { result[card] == @obstacle(hand, card) }
 
   List.filled_by(@size(), card => @obstacle(hand, card))
+}
+
+pub fn Stack.note(self, hand: Hand, card: Size, manner: Manner, rewrites: Rewrites) -> Note? {
+  // A card has either a note or a reason, and its note is a single one's, with all of those rules.
+  claim (result is none) == (@obstacle(hand, card) is not none)
+  claim result is none
+    or identical(
+      result,
+      note_for(hand, @typed(hand, card), manner, seed_of(@list.lines, card, rewrites)),
+    )
+
+  // Nobody is sent a card with a gap in it, or one that part of their line was left off.
+  claim if result is not none {
+    @list.lines[card].size <= @list.columns.size
+      and @form.fields.all(field => not field.cell(@list.lines[card]).is_empty())
+  }
+
+  if @obstacle(hand, card) is not none { return none }
+  note_for(hand, @typed(hand, card), manner, seed_of(@list.lines, card, rewrites))
+}
+
+// Changing other lines never changes a card's ink, though identical lines may trade cards.
+pub proof fn keeps_its_ink(
+  before: Stack,
+  after: Stack,
+  from: Size,
+  to: Size,
+  hand: Hand,
+  manner: Manner,
+  rewrites: Rewrites,
+) {
+  require from < before.size() <= 100 and to < after.size() <= 100
+  require identical(before.form, after.form) and before.list.columns == after.list.columns
+  require before.list.lines[from] == after.list.lines[to]
+  require before.list.lines[..from].count(line => line == before.list.lines[from])
+    == after.list.lines[..to].count(line => line == after.list.lines[to])
+  claim identical(before.note(hand, from, manner, rewrites), after.note(hand, to, manner, rewrites))
 }
 
 // One lesson for all the cards that only lack samples, in order of first use.

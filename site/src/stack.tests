@@ -1,4 +1,5 @@
 import ./edith { ediths_hand }
+import ./sittings { write_again }
 
 fn stack_of(message: Str, lines: [Str]) -> Stack {
   Stack.of(message, GuestList.parse(lines.join("\n")))
@@ -53,4 +54,67 @@ test "the lesson is for the cards that only lack samples, and for the cells that
 test "a cell's accent lands on the message's letter before it" {
   stack = stack_of(`caf{end}{mark}`, ["End|Mark", "e|\u{301}"])
   expect stack.typed(ediths_hand, 0) == ["c", "a", "f", "é"]
+}
+
+fn note_on(stack: Stack, card: Size, rewrites: Rewrites = Map()) -> Note {
+  stack.note(ediths_hand, card, Manner.at(62), rewrites) else panic("the card is held up")
+}
+
+test "a letter that's doubled across a brace uses two samples" {
+  note = note_on(stack_of(`Bel{end}`, ["End|Gift", "la|{each(0..20)}"]), 0)
+  expect note.letters.map(it => it.pick.symbol).join("") == "Bella"
+  expect note.letters[2].pick.choice != note.letters[3].pick.choice
+}
+
+test "a hundred cards all differ, whether their lines are identical or nearly so" {
+  are_identical = each(true, false)
+  lines = List.filled_by(100, i => if are_identical { "Ann" } else { "Ann|{i}" })
+  stack = stack_of("thanks", ["Name|Table", lines.join("\n")])
+  inks = List.filled_by(100, card => note_on(stack, card).letters[0].ink.strokes[0])
+  expect Set.of(inks).size == 100
+}
+
+type Guest = ann | ben | cy | di
+type Edit = add(Guest, u8) | remove(u8) | replace(u8, Guest) | move(u8, u8) | rewrite(u8)
+type Edits = List<Edit> where it.size <= 12
+
+// The ink of each guest's cards, in the list's order.
+fn inks_by_guest(guests: [Guest], rewrites: Rewrites) -> List<List<Note>> {
+  stack = stack_for(guests)
+  var inks = List.filled(Guest.all.size, List<Note>())
+  for card, guest in guests { inks[Int(guest)].push(note_on(stack, card, rewrites)) }
+  inks
+}
+
+fn stack_for(guests: [Guest]) -> Stack {
+  stack_of("x", ["Name", guests.map(guest => Text(guest.name)).join("\n")])
+}
+
+test "an edit to the list changes no card that stays, and a rewrite only its own" (edits: Edits) {
+  var guests: List<Guest> = [:ann, :ben, :ann], rewrites: Rewrites = Map()
+  for step in edits {
+    if guests.is_empty() { return }
+    var expected = inks_by_guest(guests, rewrites)
+    match step {
+      :add(guest, at) => guests.insert(Int(at) % (guests.size + 1), guest)
+      :remove(at) => _ = guests.remove(Int(at) % guests.size)
+      :replace(at, guest) => guests[Int(at) % guests.size] = guest
+      :move(from, to) => {
+        guest = guests.remove(Int(from) % guests.size)
+        guests.insert(Int(to) % (guests.size + 1), guest)
+      }
+      :rewrite(at) => {
+        card = Int(at) % guests.size
+        write_again(edit rewrites, stack_for(guests).list.lines, card)
+        fresh = note_on(stack_for(guests), card, rewrites)
+        expect not expected.any(notes => notes.has(fresh))
+        expected[Int(guests[card])][guests[..card].count(it => it == guests[card])] = fresh
+      }
+    }
+
+    for guest, notes in inks_by_guest(guests, rewrites) {
+      kept = min(notes.size, expected[guest].size)
+      expect notes[..kept] == expected[guest][..kept]
+    }
+  }
 }
