@@ -6,9 +6,10 @@ import ./card { Card }
 import ./copybook
 import ./desk
 import ./dial { Dial }
+import ./guest_box { GuestBox }
 import ./lesson { LessonDialog }
 import ./obstacle { most_characters }
-import ./tools { JoinsLegend, SavingTools, WritingTools }
+import ./tools { JoinsLegend, Pager, SavingTools, WritingTools }
 
 view Page() {
   <main class="light">
@@ -20,10 +21,12 @@ view Page() {
     <div class="desk">
       <section class="controls" aria-label="What to write">
         <Message/>
+        <GuestBox/>
         <Dial/>
         <WhoseHand/>
       </section>
       <section class="result" aria-label="Your card">
+        if desk.card is some(card) { <Pager card={card}/> }
         <WritingTools/>
         <Card/>
         if desk.shows_joins and desk.note is some(note) { <JoinsLegend note={note}/> }
@@ -41,7 +44,7 @@ view Page() {
 view Message() {
   <div class="message">
     <label class="caption" for="message">"Your message"</label>
-    <small class.danger={desk.obstacle is some(:too_long(_))}>
+    <small class.danger={desk.typed.size > most_characters}>
       "{desk.typed.size} / {most_characters}"
     </small>
     <textarea id="message" value={desk.message} on.input={desk.set_message(value)}></textarea>

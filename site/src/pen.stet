@@ -49,6 +49,13 @@ task start_over {
   @progress = Progress {}
 }
 
+// A card that's turned to is there to be read. This has to come after the two tasks above.
+task show_whole {
+  restart on desk.turns
+
+  if desk.turns > 0 { finish() }
+}
+
 // A fountain pen, whose nib is at the origin of its drawing.
 pub view FountainPen(at: Glimpse) {
   live lift = if at.is_down { 0 } else { 60 }

@@ -35,6 +35,27 @@ pub fn points_of(tab: BrowserTab, place: Int, part: Str = "strokes") -> List<(In
   })
 }
 
+// The strokes of each letter that ends up on the card.
+pub fn ink_of(tab: BrowserTab) -> List<Text> {
+  finish(tab)
+  List.filled_by(tab.count(css("#note .letter")), place => path_of(tab, place))
+}
+
+pub fn set_list(tab: BrowserTab, lines: [Str]) {
+  if not tab.is_visible("Your list") { tab.click("Guest list") }
+  tab.type("Your list", "")
+  tab.paste("Your list", lines.join("\n"))
+}
+
+pub fn set_stack(tab: BrowserTab, message: Str, lines: [Str]) {
+  tab.type("Your message", "")
+  set_list(tab, lines)
+  tab.paste("Your message", message)
+}
+
+// The card's number, and its line's first cell.
+pub fn place_of(tab: BrowserTab) -> List<Text> { tab.texts(css(".pager p > *")) }
+
 // Writes one stroke with the mouse, in one of the lesson's boxes.
 pub fn draw(tab: BrowserTab, box: Int, places: [(Int, Int)]) {
   for i, (x, y) in places {

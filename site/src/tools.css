@@ -14,6 +14,26 @@ button:hover:enabled { background: #ffffff38 }
 .saves .main { background: #efcf85; color: #2b2212 }
 .saves .main:hover:enabled { background: #f8dfa4 }
 
+.pager { flex-wrap: nowrap; min-width: 0 }
+.pager .number { flex: none }
+
+.pager p {
+  flex: 1;
+  min-width: 0;
+  display: flex;
+  justify-content: center;
+  align-items: baseline;
+  gap: 0 0.75rem;
+}
+
+.guest {
+  max-width: 100%;
+  overflow: hidden;
+  text-overflow: ellipsis;
+  white-space: nowrap;
+  font: italic 1.15rem var(--font-heading);
+}
+
 .reveal { margin-left: auto }
 .tools .reveal[aria-pressed="true"] { background: var(--paper); color: var(--blotter) }
 .legend { color: var(--paper) }
@@ -21,5 +41,7 @@ button:hover:enabled { background: #ffffff38 }
 @media (max-width: 36rem) {
   .tools > button { flex: 1 1 auto; padding-inline: 0.4rem; font-size: 0.8rem }
   .tools > button :global(svg) { display: none }
+  .pager > button { flex: 0 0 5rem }
+  .pager p { flex-direction: column; align-items: center; font-size: 0.85rem }
   .saves, .saves button { flex: 1 1 100% }
 }

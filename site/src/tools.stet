@@ -6,6 +6,24 @@ import ./pen
 import ./saving
 import ./stationery { Stationery }
 
+pub view Pager(card: Size) {
+  <div class="tools pager">
+    <button disabled={card == 0} on.click={desk.turn_to(card - 1)}>
+      <Icon name={icons.chevron_left}/>"Previous"
+    </button>
+    <p aria-live="polite">
+      <span class="number">"Card {card + 1} of {desk.stack.size()}"</span>
+      <bdi class="guest">{desk.guest else ""}</bdi>
+    </p>
+    <button
+      disabled={card == desk.stack.size() - 1}
+      on.click={desk.turn_to(card + 1)}
+    >
+      "Next"<Icon name={icons.chevron_right}/>
+    </button>
+  </div>
+}
+
 pub view WritingTools() {
   <div class="tools">
     <button disabled={desk.note is none} on.click={desk.write_again()}>

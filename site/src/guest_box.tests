@@ -1,0 +1,128 @@
+import test_tabs { BrowserTab, css, open_tab, wait }
+import ./edith { ediths_hand }
+import ./manner { Manner }
+import ./note { compose }
+import ./paths { line_path }
+import ./reading { ink_of, place_of, set_list, set_stack, written, written_so_far }
+import ./symbols
+
+with test_tabs
+
+test "the list is folded away until it's wanted, and is still there after a reload" {
+  tab = open_tab("/")
+  expect not tab.is_visible("Your list") and place_of(tab).is_empty()
+  set_list(tab, ["Name", "Ann"])
+  expect tab.is_visible("Your list") and tab.is_visible(`{gift}`)
+  tab.reload()
+  tab.click("Guest list")
+  expect tab.value("Your list") == "Name\nAnn" and place_of(tab) == ["Card 1 of 1", "Ann"]
+}
+
+test "each line is a card, with its own cells and its own count" {
+  tab = open_tab("/")
+  lines = "Name|Gift\nAnn|teapot\n\n | \n Ben & Jo | towels, blue ".replace("|", each("|", "\t"))
+  set_stack(tab, "Dear \{name},\nThank you for the \{Gift}.", [lines])
+  expect place_of(tab) == ["Card 1 of 2", "Ann"] and tab.is_disabled("Previous")
+  expect written(tab) == "Dear Ann,\nThank you for the teapot."
+  tab.click("Next")
+  expect place_of(tab) == ["Card 2 of 2", "Ben & Jo"] and tab.is_disabled("Next")
+  expect written(tab) == "Dear Ben & Jo,\nThank you for the towels, blue."
+  expect tab.is_visible("46 / 400")
+  tab.click("Previous")
+  expect tab.is_visible("35 / 400")
+}
+
+// The ink of every card, which leaves the last one showing.
+fn inks_of(tab: BrowserTab) -> List<List<Text>> {
+  while tab.is_enabled("Previous") { tab.click("Previous") }
+  var inks: List<List<Text>> = [ink_of(tab)]
+  while tab.is_enabled("Next") {
+    tab.click("Next")
+    inks.push(ink_of(tab))
+  }
+
+  inks
+}
+
+test "each card has its own ink, and keeps it whatever happens to the others" {
+  set_time_limit(120s)
+  tab = open_tab("/")
+  set_stack(tab, `Dear {name}, thank you for coming.`, ["Name", "Ann", "Ann", "Ben"])
+  first = inks_of(tab)
+
+  // This is the t of "thank".
+  expect first.size == 3 and Set.of(first.map(ink => ink[10])).size == 3
+  tab.click("Write it again")
+  second = inks_of(tab)
+  expect second[..2] == first[..2] and second[2][10] != first[2][10]
+
+  // Ben's line is cut, and then pasted.
+  set_list(tab, ["Name", "Cy", "Ann", "Ann", "Ben"])
+  set_list(tab, ["Name", "Cy", "Ann"])
+  set_list(tab, ["Name", "Cy", "Ben", "Ann"])
+  tab.reload()
+  tab.click("Next")
+  expect place_of(tab) == ["Card 2 of 3", "Ben"] and ink_of(tab) == second[2]
+}
+
+test "with no cards, braces are ordinary and a note has the ink that it always had" {
+  tab = open_tab("/")
+  set_stack(tab, "Dear Ann", ["Name", "Ann"])
+  tab.click("Write it again")
+  set_stack(tab, `Dear {name}`, [each("", "Name")])
+  expect tab.texts(css(".wanted li")) == [`{`, `}`] and place_of(tab).is_empty()
+  tab.type("Your message", "Dear Ann")
+  note = compose(ediths_hand, symbols.split("Dear Ann"), Manner.at(62), 1) else panic("it has none")
+  expect ink_of(tab) == note.letters.map(letter => line_path(letter.ink.strokes))
+}
+
+test "writing the single note again leaves the stack's cards alone" {
+  tab = open_tab("/")
+  set_stack(tab, "Hello", ["Name", "Ann"])
+  liked = ink_of(tab)
+  set_list(tab, [])
+  tab.click("Write it again")
+  set_list(tab, ["Name", "Ann"])
+  expect ink_of(tab) == liked
+}
+
+test "a draft from before there were lists still opens" {
+  tab = open_tab("/")
+  tab.store(:local, "draft", `{"message":"Hi","humanity":70,"writer":"edith","seed":4}`)
+  tab.reload()
+  note = compose(ediths_hand, ["H", "i"], Manner.at(70), 4) else panic("it has none")
+  expect ink_of(tab) == note.letters.map(letter => line_path(letter.ink.strokes))
+}
+
+test "a card that's turned to is whole, and one that's written again has the pen" {
+  tab = open_tab("/")
+  set_stack(tab, `Dear {name}`, ["Name", "Ann", "Benjamin"])
+  expect written_so_far(tab) != "Dear Ann"
+  tab.click("Next")
+  expect written_so_far(tab) == "Dear Benjamin"
+  tab.click("Write it again")
+  expect written_so_far(tab) == ""
+  wait(5s)
+  expect written_so_far(tab) == "Dear Benjamin"
+}
+
+test "when the shown card's line goes, the last card is shown" {
+  tab = open_tab("/")
+  set_stack(tab, `{name}`, ["Name", "Ann", "B"])
+  tab.click("Next")
+  tab.press_in("Your list", "backspace")
+  expect place_of(tab) == ["Card 1 of 1", "Ann"] and written(tab) == "Ann"
+  tab.paste("Your list", "Cy")
+  expect place_of(tab) == ["Card 1 of 2", "Ann"]
+}
+
+test "the cards can be turned on a phone, however long a first cell is" {
+  tab = open_tab("/")
+  tab.resize(360, 740)
+  set_stack(tab, "Hi", ["Name", "Ann", "Ben".repeat(60), "Cy"])
+  tab.click("Next")
+  expect place_of(tab)[0] == "Card 2 of 3" and not tab.overflows_horizontally(css("html, main"))
+  for box in tab.bounding_boxes(css(".pager button, .pager p > *, .guests textarea")) {
+    expect box.x >= 0.0 and box.x + box.width <= 360.0
+  }
+}
