@@ -1,7 +1,7 @@
 import json
 import test_tabs { BrowserTab, css, open_tab }
 import ./fixtures { hand_of }
-import ./reading { draw, points_of, written }
+import ./reading { draw, place_of, points_of, set_stack, written }
 
 with test_tabs
 
@@ -140,4 +140,87 @@ test "too many characters comes before right to left, and that before too many l
   expect_refused(tab, wrong_way)
   tab.paste("Your message", "é".repeat(379))
   expect_refused(tab, "Take out 1 character, and it will fit.")
+}
+
+fn held_up(tab: BrowserTab) -> List<Text> { tab.texts(css(".held-up p")) }
+
+fn write_both(tab: BrowserTab) {
+  tab.click("Write 2 characters")
+  draw(tab, 1, [(150, -100), (150, 0)])
+  tab.click(css("dialog button", text: "Next"))
+  draw(tab, 1, [(150, 0), (180, -100)])
+  tab.click("Done")
+}
+
+test "one lesson serves every card that lacks samples, and the others are written meanwhile" {
+  tab = open_tab("/")
+  set_stack(tab, `Dear {name}`, ["Name|Town", "Zoë|Köln", "Ann|York", "José|", "Chloë|Bath"])
+  expect held_up(tab) == ["3 cards are held up."]
+  tab.click("Next")
+  expect written(tab) == "Dear Ann" and tab.is_enabled("Save the card")
+  for name in ["José", "Chloë", "Zoë"] {
+    tab.click("Go to the next held up")
+    expect place_of(tab)[1] == name and written(tab) == ""
+    expect tab.texts(css(".wanted li")) == ["ë", "é"]
+  }
+
+  write_both(tab)
+  expect held_up(tab).is_empty() and written(tab) == "Dear Zoë"
+}
+
+test "each card is judged alone, and the button goes round those that are held up" {
+  tab = open_tab("/")
+  list = ["Name|Gift", "Ann", "Ben|jam|York", "Cy|jam||", "Zoë|", "דן|vase"]
+  set_stack(tab, "Dear \{name},\nThank you for the \{Gift}.", list)
+  expect held_up(tab) == ["4 cards are held up."]
+  expect_refused(tab, "This line’s “Gift” is empty.")
+  tab.click("Go to the next held up")
+  expect_refused(tab, "It has text beyond the last column.")
+  tab.click("Next")
+  expect written(tab) == "Dear Cy,\nThank you for the jam."
+  tab.click("Go to the next held up")
+  expect place_of(tab) == ["Card 4 of 5", "Zoë"]
+  expect_refused(tab, "This line’s “Gift” is empty.")
+  tab.click("Go to the next held up")
+  expect_refused(tab, wrong_way)
+  tab.click("Go to the next held up")
+  expect place_of(tab) == ["Card 1 of 5", "Ann"]
+}
+
+test "a name that matches no column, or several, is shown on the slip" {
+  tab = open_tab("/")
+  set_stack(tab, `Dear {nmae}`, ["Name", "Ann"])
+  expect_refused(tab, "No column is named “nmae”.")
+  set_stack(tab, `Dear {name}`, ["Name|name", "Ann|Bo"])
+  expect_refused(tab, "More than one column is named “name”.")
+  expect held_up(tab) == ["1 card is held up."]
+}
+
+test "a card's length is that of its filled-in message" {
+  set_time_limit(120s)
+  tab = open_tab("/")
+  set_stack(tab, "a".repeat(397) + `{name}`, ["Name", "Ann", "Anna"])
+  expect written(tab) == "a".repeat(397) + "Ann" and tab.is_visible("400 / 400")
+  tab.click("Next")
+  expect_refused(tab, "Take out 1 character, and it will fit.")
+  expect tab.texts(css(".message .danger")) == ["401 / 400"]
+}
+
+test "a cell's braces are written as they are" {
+  tab = open_tab("/")
+  set_stack(tab, `Bel{end}`, ["End|Gift", "la|jam", `{gift}|jam`])
+  expect written(tab) == "Bella"
+  tab.click("Next")
+  expect tab.texts(css(".wanted li")) == [`{`, `}`]
+  write_both(tab)
+  expect written(tab) == `Bel{gift}`
+}
+
+test "past 100 cards, none is written and the slip says how many to take out" {
+  tab = open_tab("/")
+  set_stack(tab, `Dear {name}`, ["Name", "Ann\n".repeat(100)])
+  expect written(tab) == "Dear Ann" and held_up(tab).is_empty()
+  tab.paste("Your list", "Ben")
+  expect_refused(tab, "Take out 1 card, and the rest will be written.")
+  expect held_up(tab) == ["101 cards are held up."]
 }

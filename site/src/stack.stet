@@ -135,3 +135,25 @@ pub fn lesson_for(obstacles: [Obstacle?]) -> List<Text> {
 
   wanted
 }
+
+// The next card that's held up, going round from the last card to the first.
+pub fn next_held_up(obstacles: [Obstacle?], shown: Size) -> Size? {
+  require shown < obstacles.size
+  claim (result is none) == obstacles.all(it => it is none)
+  claim if result is some(next) {
+    next < obstacles.size and obstacles[next] is not none and every passed in 0..obstacles.size {
+      is_between = if shown < next { shown < passed < next } else { shown < passed or passed < next }
+      if is_between { obstacles[passed] is none }
+    }
+  }
+
+  for card in shown + 1..obstacles.size {
+    if obstacles[card] is not none { return card }
+  }
+
+  for card in 0..=shown {
+    if obstacles[card] is not none { return card }
+  }
+
+  none
+}

@@ -34,6 +34,8 @@ button:hover:enabled { background: #ffffff38 }
   font: italic 1.15rem var(--font-heading);
 }
 
+.held-up { justify-content: center; gap: 0.25rem 1rem; color: #fdeea6 }
+
 .reveal { margin-left: auto }
 .tools .reveal[aria-pressed="true"] { background: var(--paper); color: var(--blotter) }
 .legend { color: var(--paper) }
@@ -41,6 +43,7 @@ button:hover:enabled { background: #ffffff38 }
 @media (max-width: 36rem) {
   .tools > button { flex: 1 1 auto; padding-inline: 0.4rem; font-size: 0.8rem }
   .tools > button :global(svg) { display: none }
+  .held-up > button { flex-grow: 0 }
   .pager > button { flex: 0 0 5rem }
   .pager p { flex-direction: column; align-items: center; font-size: 0.85rem }
   .saves, .saves button { flex: 1 1 100% }

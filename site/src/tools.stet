@@ -4,6 +4,7 @@ import ./desk
 import ./note { Note }
 import ./pen
 import ./saving
+import ./stack { next_held_up }
 import ./stationery { Stationery }
 
 pub view Pager(card: Size) {
@@ -22,6 +23,13 @@ pub view Pager(card: Size) {
       "Next"<Icon name={icons.chevron_right}/>
     </button>
   </div>
+  if next_held_up(desk.obstacles, card) is some(next) {
+    count = desk.obstacles.count(it => it is not none)
+    <div class="tools held-up">
+      <p>"{count.with_noun("card is", "cards are")} held up."</p>
+      <button on.click={desk.turn_to(next)}>"Go to the next held up"</button>
+    </div>
+  }
 }
 
 pub view WritingTools() {
