@@ -9,20 +9,27 @@ import ./stationery { Picture }
 const png_width = 7 * dots_per_inch
 const png_height = png_width * card_height / card_width
 
+// A card of a stack goes by its number and its first cell.
+fn file_stem() -> Text {
+  number = ((desk.card else return "note") + 1).zero_pad(3)
+  if desk.guest is some(guest) and not guest.is_empty() { "{number}-{guest}" } else { number }
+}
+
 pub fn save_svg() {
   picture = Picture.of(desk.note else return, desk.stationery)
-  Files.download(File([picture.svg()], "note.svg", type: "image/svg+xml"))
+  Files.download(File([picture.svg()], "{file_stem()}.svg", type: "image/svg+xml"))
 }
 
 pub action save_png() {
   skip if running
 
   picture = Picture.of(desk.note else return, desk.stationery)
+  name = "{file_stem()}.png"
   canvas = OffscreenCanvas(png_width, png_height)
   paint(canvas.get_context("2d") else panic("a new canvas has no 2D context"), picture)
   blob = await canvas.convert_to_blob(type: "image/png")
   png = (await blob.array_buffer()).list()
-  Files.download(Files.from_bytes("note.png", "image/png", with_resolution(png)))
+  Files.download(Files.from_bytes(name, "image/png", with_resolution(png)))
 }
 
 fn paint(brush: OffscreenCanvasRenderingContext2D, picture: Picture) {

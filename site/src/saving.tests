@@ -7,7 +7,7 @@ import ./manner { Manner }
 import ./note { compose }
 import ./pixels { decode_png }
 import ./symbols
-import ./reading { finish, has_part, path_of, written_so_far }
+import ./reading { finish, has_part, path_of, set_stack, written_so_far }
 
 with test_tabs
 
@@ -155,4 +155,28 @@ test "the PNG has ink along every letter and join, and bare paper everywhere els
   // The swellings make it more than the lines would cover, but not by much.
   lined = pixels_near(trails, nib / 2.0).size
   expect lined < solid < lined * 5 / 4
+}
+
+test "a card of a stack is saved by its number and first cell, though another is held up" {
+  set_time_limit(120s)
+  tab = open_tab("/")
+  set_stack(tab, `{gift}`, ["Name|Gift", "Ann", " Ben & Jo | Towels", "|Jam"])
+  tab.click("Next")
+  shown = path_of(tab, 0)
+  tab.click("Save as SVG")
+  tab.click("Save the card")
+  tab.click("Next")
+  expect becomes_true(10s, () => tab.downloads().size == 2)
+  tab.click("Save as SVG")
+  expect tab.downloads().map(it => it.name) == ["002-Ben & Jo.svg", "002-Ben & Jo.png", "003.svg"]
+  expect tab.downloads()[0].text().contains("d=\"{shown} ")
+}
+
+test "while the list has no cards, a note keeps its usual name" {
+  set_time_limit(120s)
+  tab = open_tab("/")
+  set_stack(tab, "Dear Ann", ["Name"])
+  tab.click("Save the card")
+  expect becomes_true(10s, () => tab.downloads().size == 1)
+  expect tab.downloads()[0].name == "note.png"
 }
