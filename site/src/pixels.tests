@@ -151,7 +151,7 @@ fn Bits.coded_block(edit self, literals: Code, distances: Code, edit bytes: List
   }
 }
 
-fn inflate(packed: [u8]) -> List<u8> {
+pub fn inflate(packed: [u8]) -> List<u8> {
   var bits = Bits { bytes: packed }, bytes = List<u8>()
   loop {
     (is_last, kind) = (bits.read(1) == 1, bits.read(2))
