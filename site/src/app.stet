@@ -9,7 +9,7 @@ import ./dial { Dial }
 import ./guest_box { GuestBox }
 import ./lesson { LessonDialog }
 import ./obstacle { most_characters }
-import ./tools { JoinsLegend, Pager, SavingTools, WritingTools }
+import ./tools { JoinsLegend, Pager, PrintingTools, SavingTools, WritingTools }
 
 view Page() {
   <main class="light">
@@ -31,6 +31,7 @@ view Page() {
         <Card/>
         if desk.shows_joins and desk.note is some(note) { <JoinsLegend note={note}/> }
         <SavingTools/>
+        <PrintingTools/>
       </section>
     </div>
     <Alphabet/>

@@ -1,6 +1,7 @@
 // The desk holds the message that's being written, and the note or the cards that it becomes.
 import json { Json }
 import storage
+import ./batch { Batch }
 import ./copybook
 import ./edith
 import ./guests { GuestList }
@@ -76,6 +77,16 @@ pub live obstacle: Obstacle? = match @card {
 pub live note = match @card {
   some(card) => @stack.note(@writing_hand, card, Manner.at(@humanity), @rewrites)
   none => note_for(@writing_hand, @typed, Manner.at(@humanity), @seed)
+}
+
+pub fn batch() -> Batch {
+  Batch {
+    stack: @stack,
+    hand: @writing_hand,
+    manner: Manner.at(@humanity),
+    rewrites: @rewrites,
+    stationery: @stationery,
+  }
 }
 
 pub fn set_message(text: Str) { @draft.change(it => it.message = text) }

@@ -1,6 +1,7 @@
 import json
-import test_tabs { BrowserTab, css, open_tab }
+import test_tabs { BrowserTab, becomes_true, css, open_tab }
 import ./fixtures { hand_of }
+import ./pdf_reader { pages_of }
 import ./reading { draw, place_of, points_of, set_stack, written }
 
 with test_tabs
@@ -158,6 +159,7 @@ test "one lesson serves every card that lacks samples, and the others are writte
   expect held_up(tab) == ["3 cards are held up."]
   tab.click("Next")
   expect written(tab) == "Dear Ann" and tab.is_enabled("Save the card")
+  expect tab.is_disabled("Save all the cards")
   for name in ["José", "Chloë", "Zoë"] {
     tab.click("Go to the next held up")
     expect place_of(tab)[1] == name and written(tab) == ""
@@ -166,6 +168,9 @@ test "one lesson serves every card that lacks samples, and the others are writte
 
   write_both(tab)
   expect held_up(tab).is_empty() and written(tab) == "Dear Zoë"
+  tab.click("Save all the cards")
+  expect becomes_true(30s, () => tab.downloads().size == 1)
+  expect pages_of(tab.downloads()[0].body).size == 4
 }
 
 test "each card is judged alone, and the button goes round those that are held up" {
@@ -222,5 +227,5 @@ test "past 100 cards, none is written and the slip says how many to take out" {
   expect written(tab) == "Dear Ann" and held_up(tab).is_empty()
   tab.paste("Your list", "Ben")
   expect_refused(tab, "Take out 1 card, and the rest will be written.")
-  expect held_up(tab) == ["101 cards are held up."]
+  expect held_up(tab) == ["101 cards are held up."] and tab.is_disabled("Save all the cards")
 }

@@ -11,8 +11,12 @@ button:hover:enabled { background: #ffffff38 }
 .chosen { margin-left: 0.35rem; font: italic 1rem var(--font-heading) }
 
 .saves { margin-left: auto }
-.saves .main { background: #efcf85; color: #2b2212 }
-.saves .main:hover:enabled { background: #f8dfa4 }
+.tools .main { background: #efcf85; color: #2b2212 }
+.tools .main:hover:enabled { background: #f8dfa4 }
+
+.printing { justify-content: end; gap: 0.5rem 1rem }
+.printing label { flex: 1 1 14rem; color: inherit; font-variant-numeric: tabular-nums }
+.printing progress { width: 100% }
 
 .pager { flex-wrap: nowrap; min-width: 0 }
 .pager .number { flex: none }

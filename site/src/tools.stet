@@ -3,6 +3,7 @@ import icons { Icon }
 import ./desk
 import ./note { Note }
 import ./pen
+import ./printing
 import ./saving
 import ./stack { next_held_up }
 import ./stationery { Stationery }
@@ -86,5 +87,25 @@ pub view SavingTools() {
         <Icon name={icons.download}/>"Save the card"
       </button>
     </div>
+  </div>
+}
+
+// The progress stays if the list is emptied, since the stack is saved as it stood.
+pub view PrintingTools() {
+  if desk.card is none and printing.progress is none { return }
+  <div class="tools printing">
+    if printing.progress is some(progress) {
+      <label>
+        "Saving card {progress.done + 1} of {progress.total}"
+        <progress value={progress.done} max={progress.total}></progress>
+      </label>
+    }
+    <button
+      class="main"
+      disabled={printing.save_all.running or desk.obstacles.any(it => it is not none)}
+      on.click={printing.save_all()}
+    >
+      <Icon name={icons.printer}/>"Save all the cards"
+    </button>
   </div>
 }

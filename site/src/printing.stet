@@ -1,0 +1,38 @@
+// This makes one PDF of a whole stack.
+import browser
+import worker
+import widgets/toasts
+import ./batch { Batch }
+import ./desk
+import ./pdf
+
+pub data Progress { done: Int, total: Int }
+
+// This is none unless a PDF is being made.
+pub var progress: Progress? = none
+
+pub action save_all() {
+  skip if running
+
+  on_exit(() => @progress = none)
+  pages = await pages_of(desk.batch())
+    else return toasts.show("The cards couldn’t be saved. Reload, and try again.", kind: :error)
+  Files.download(Files.from_bytes("cards.pdf", "application/pdf", pdf.document(pages)))
+}
+
+// The cards are drawn by a worker, so that the page can still be used.
+fn pages_of(batch: Batch) -> List<List<u8>>? {
+  var pages = List<List<u8>>()
+  for card in 0..batch.stack.size() {
+    @progress = Progress { done: card, total: batch.stack.size() }
+    some(some(page)) = await worker.run(() => batch.page(card)) else return none
+    pages.push(await compressed(page))
+  }
+
+  pages
+}
+
+fn compressed(page: Str) -> List<u8> {
+  stream = Blob([page]).stream().pipe_through(CompressionStream(:deflate))
+  (await Response(stream).array_buffer()).list()
+}
