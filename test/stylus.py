@@ -3,18 +3,11 @@
 
 A page test has no stylus, so this writes on the built site with Chromium's emulated one.
 """
-import contextlib
-import functools
-import http.server
-import json
 import os
-import shutil
 import signal
-import subprocess
 import sys
-import tempfile
-import threading
-import time
+
+from driving import Tab, chromium, serve
 
 
 def try_a_lesson(tab):
@@ -34,59 +27,7 @@ def try_a_lesson(tab):
     tab.expect_sheet("b", strokes=[1, 0, 0])
 
 
-class Tab:
-    """A tab that's driven by the DevTools protocol."""
-
-    def __init__(self, browser, address):
-        self.browser, self.last_id, self.session = browser, 0, {}
-        target = self.send("Target.createTarget", url="about:blank")
-        self.session = self.send("Target.attachToTarget", **target, flatten=True)
-        self.send("Page.navigate", url=address)
-
-    def send(self, method, **params):
-        self.last_id += 1
-        call = {"id": self.last_id, "method": method, "params": params, **self.session}
-        self.browser.stdin.write(json.dumps(call).encode() + b"\0")
-        self.browser.stdin.flush()
-        while (reply := self.receive()).get("id") != self.last_id:
-            pass
-        assert "result" in reply, reply
-        return reply["result"]
-
-    def receive(self):
-        message = b""
-        while (byte := self.browser.stdout.read(1)) != b"\0":
-            assert byte, "Chromium has stopped"
-            message += byte
-        return json.loads(message)
-
-    def read(self, expression):
-        """Gives the value of some JavaScript, once the page has drawn what it was last sent."""
-        frame = "await new Promise(requestAnimationFrame);"
-        code = f"(async () => {{ {frame} {frame} return {expression} }})()"
-        reply = self.send("Runtime.evaluate", expression=code, awaitPromise=True, returnByValue=True)
-        assert "exceptionDetails" not in reply, reply
-        return reply["result"].get("value")
-
-    def find(self, selector):
-        """Waits for an element, and gives its middle."""
-        element = f"document.querySelector({selector!r})"
-        deadline = time.monotonic() + 30
-        while self.read(f"{element} == null"):
-            assert time.monotonic() < deadline, f"nothing matches {selector}"
-        self.read(f"{element}.scrollIntoView({{block: 'center'}})")
-        box = self.read(f"{element}.getBoundingClientRect().toJSON()")
-        return box["x"] + box["width"] / 2, box["y"] + box["height"] / 2
-
-    def press(self, selector, pointer, slide):
-        x, y = self.find(selector)
-        for step, down in [("mousePressed", 0), ("mouseMoved", slide), ("mouseReleased", slide)]:
-            self.send("Input.dispatchMouseEvent", type=step, x=x, y=y + down,
-                      button="left", clickCount=1, pointerType=pointer)
-
-    def click(self, selector):
-        self.press(selector, "mouse", slide=0)
-
+class LessonTab(Tab):
     def write_with_pen(self, box):
         self.press(f'[aria-label="Sample {box}"]', "pen", slide=40)
 
@@ -102,34 +43,8 @@ class Tab:
         assert found == (symbol, strokes), f"expected {symbol, strokes}, and found {found}"
 
 
-def serve(folder):
-    files = functools.partial(http.server.SimpleHTTPRequestHandler, directory=folder)
-    server = http.server.ThreadingHTTPServer(("127.0.0.1", 0), files)
-    threading.Thread(target=server.serve_forever, daemon=True).start()
-    return f"http://127.0.0.1:{server.server_port}/"
-
-
-@contextlib.contextmanager
-def chromium():
-    names = [os.getenv("CHROME"), os.getenv("CHROME_PATH"),
-             "chrome-headless-shell", "chromium", "chromium-browser", "google-chrome"]
-    program = next((name for name in names if name and shutil.which(name)), None)
-    assert program, "Chromium wasn't found. Set CHROME_PATH."
-    with tempfile.TemporaryDirectory(ignore_cleanup_errors=True) as profile:
-        # Chromium reads calls from descriptor 3, and writes its replies to 4. Its sandbox won't
-        # start as root, and it only opens this site.
-        command = ["sh", "-c", 'exec "$@" 3<&0 4>&1 >/dev/null 2>&1', "sh", program, "--headless",
-                   "--no-sandbox", "--disable-background-networking", "--remote-debugging-pipe",
-                   "--window-size=1280,900", f"--user-data-dir={profile}"]
-        with subprocess.Popen(command, stdin=subprocess.PIPE, stdout=subprocess.PIPE) as browser:
-            try:
-                yield browser
-            finally:
-                browser.terminate()
-
-
 if __name__ == "__main__":
     signal.signal(signal.SIGALRM, lambda *_: sys.exit("This took too long."))
     signal.alarm(120)
     with chromium() as browser:
-        try_a_lesson(Tab(browser, serve(os.environ["SITE"])))
+        try_a_lesson(LessonTab(browser, serve(os.environ["SITE"])))
