@@ -15,6 +15,9 @@
 
 .slip h2 { font-size: clamp(1.15rem, 3vw, 1.6rem) }
 
+/* A name in braces can be of any length. */
+.slip p { overflow-wrap: anywhere; max-height: min(12rem, 30vw); overflow-y: auto }
+
 .characters {
   display: flex;
   flex-wrap: wrap;

@@ -229,3 +229,12 @@ test "past 100 cards, none is written and the slip says how many to take out" {
   expect_refused(tab, "Take out 1 card, and the rest will be written.")
   expect held_up(tab) == ["101 cards are held up."] and tab.is_disabled("Save all the cards")
 }
+
+test "a slip with a very long name stays on a phone's card" {
+  tab = open_tab("/")
+  tab.resize(360, 740)
+  set_stack(tab, `{` + "name".repeat(100) + `}`, ["Name", "Ann"])
+  (slip, card) = (tab.bounding_box(css(".slip")), tab.bounding_box(css("#note")))
+  expect slip.width <= card.width and slip.height <= card.height
+  expect not tab.overflows_horizontally(css("html, main, .slip, .slip p"))
+}

@@ -2,6 +2,7 @@
 
 button { border-color: transparent; background: #ffffff1f; color: inherit }
 button:hover:enabled { background: #ffffff38 }
+.tools p { margin: 0 }
 .tools :focus-visible { outline: 2px solid var(--paper); outline-offset: 2px }
 
 .swatches, .saves { display: flex; gap: 0.5rem }
@@ -16,7 +17,10 @@ button:hover:enabled { background: #ffffff38 }
 
 .printing { justify-content: end; gap: 0.5rem 1rem }
 .printing label { flex: 1 1 14rem; color: inherit; font-variant-numeric: tabular-nums }
-.printing progress { width: 100% }
+.printing progress { width: 100%; background: #ffffff38 }
+.printing progress::-webkit-progress-bar { background: none }
+.printing progress::-webkit-progress-value { background: #efcf85 }
+.held-up { margin-right: auto; gap: 0.25rem 0.75rem; color: #fdeea6 }
 
 .pager { flex-wrap: nowrap; min-width: 0 }
 .pager .number { flex: none }
@@ -38,8 +42,6 @@ button:hover:enabled { background: #ffffff38 }
   font: italic 1.15rem var(--font-heading);
 }
 
-.held-up { justify-content: center; gap: 0.25rem 1rem; color: #fdeea6 }
-
 .reveal { margin-left: auto }
 .tools .reveal[aria-pressed="true"] { background: var(--paper); color: var(--blotter) }
 .legend { color: var(--paper) }
@@ -47,7 +49,7 @@ button:hover:enabled { background: #ffffff38 }
 @media (max-width: 36rem) {
   .tools > button { flex: 1 1 auto; padding-inline: 0.4rem; font-size: 0.8rem }
   .tools > button :global(svg) { display: none }
-  .held-up > button { flex-grow: 0 }
+  .held-up { width: 100% }
   .pager > button { flex: 0 0 5rem }
   .pager p { flex-direction: column; align-items: center; font-size: 0.85rem }
   .saves, .saves button { flex: 1 1 100% }

@@ -24,13 +24,6 @@ pub view Pager(card: Size) {
       "Next"<Icon name={icons.chevron_right}/>
     </button>
   </div>
-  if next_held_up(desk.obstacles, card) is some(next) {
-    count = desk.obstacles.count(it => it is not none)
-    <div class="tools held-up">
-      <p>"{count.with_noun("card is", "cards are")} held up."</p>
-      <button on.click={desk.turn_to(next)}>"Go to the next held up"</button>
-    </div>
-  }
 }
 
 pub view WritingTools() {
@@ -94,6 +87,7 @@ pub view SavingTools() {
 pub view PrintingTools() {
   if desk.card is none and printing.progress is none { return }
   <div class="tools printing">
+    if desk.card is some(card) { <HeldUp card={card}/> }
     if printing.progress is some(progress) {
       <label>
         "Saving card {progress.done + 1} of {progress.total}"
@@ -108,4 +102,14 @@ pub view PrintingTools() {
       <Icon name={icons.printer}/>"Save all the cards"
     </button>
   </div>
+}
+
+view HeldUp(card: Size) {
+  if next_held_up(desk.obstacles, card) is some(next) {
+    count = desk.obstacles.count(it => it is not none)
+    <div class="tools held-up">
+      <p>"{count.with_noun("card is", "cards are")} held up."</p>
+      <button on.click={desk.turn_to(next)}>"Go to the next held up"</button>
+    </div>
+  }
 }
