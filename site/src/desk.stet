@@ -70,7 +70,11 @@ pub live typed = match @card {
 }
 
 pub live obstacle: Obstacle? = match @card {
-  some(card) => if @obstacles[card] is some(:missing(_)) { :missing(@wanted) } else { @obstacles[card] }
+  some(card) => if @obstacles[card] is some(:missing(_)) {
+    :missing(@wanted)
+  } else {
+    @obstacles[card]
+  }
   none => Obstacle.first(@writing_hand, @typed)
 }
 

@@ -1,7 +1,6 @@
 // This makes one PDF of a whole stack.
 import browser
 import worker
-import widgets/toasts
 import ./batch { Batch }
 import ./desk
 import ./pdf
@@ -15,18 +14,19 @@ pub action save_all() {
   skip if running
 
   on_exit(() => @progress = none)
-  pages = await pages_of(desk.batch())
-    else return toasts.show("The cards couldn’t be saved. Reload, and try again.", kind: :error)
+  pages = await pages_of(desk.batch()) else return
   Files.download(Files.from_bytes("cards.pdf", "application/pdf", pdf.document(pages)))
 }
 
-// The cards are drawn by a worker, so that the page can still be used.
+// This is none if any card is held up.
 fn pages_of(batch: Batch) -> List<List<u8>>? {
   var pages = List<List<u8>>()
   for card in 0..batch.stack.size() {
     @progress = Progress { done: card, total: batch.stack.size() }
-    some(some(page)) = await worker.run(() => batch.page(card)) else return none
-    pages.push(await compressed(page))
+
+    // A worker draws it, so that the page can still be used, unless its script can't be loaded.
+    page = (await worker.run(() => batch.page(card))) else batch.page(card)
+    pages.push(await compressed(try page))
   }
 
   pages

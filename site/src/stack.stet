@@ -142,7 +142,12 @@ pub fn next_held_up(obstacles: [Obstacle?], shown: Size) -> Size? {
   claim (result is none) == obstacles.all(it => it is none)
   claim if result is some(next) {
     next < obstacles.size and obstacles[next] is not none and every passed in 0..obstacles.size {
-      is_between = if shown < next { shown < passed < next } else { shown < passed or passed < next }
+      is_between = if shown < next {
+        shown < passed < next
+      } else {
+        shown < passed or passed < next
+      }
+
       if is_between { obstacles[passed] is none }
     }
   }

@@ -17,10 +17,7 @@ pub view Pager(card: Size) {
       <span class="number">"Card {card + 1} of {desk.stack.size()}"</span>
       <bdi class="guest">{desk.guest else ""}</bdi>
     </p>
-    <button
-      disabled={card == desk.stack.size() - 1}
-      on.click={desk.turn_to(card + 1)}
-    >
+    <button disabled={card == desk.stack.size() - 1} on.click={desk.turn_to(card + 1)}>
       "Next"<Icon name={icons.chevron_right}/>
     </button>
   </div>

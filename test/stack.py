@@ -1,0 +1,102 @@
+#!/usr/bin/env python3
+"""The largest stack is saved in time, by a real worker, and a stack can be saved with no network.
+
+A page test's worker and clock are simulated, so this uses the built site.
+"""
+import json
+import os
+import pathlib
+import re
+import shutil
+import signal
+import sys
+import tempfile
+import time
+import zlib
+
+from driving import Tab, chromium, serve
+
+THANKS = "Thank you for coming all that way, and for the lovely present. We use it every day. "
+MESSAGE = ("Dear {name},\n" + THANKS * 5)[:403]
+NAMES = [first + vowel + last for first in "BDJKM" for vowel in "aeiou" for last in "lnst"]
+
+
+def save_the_largest_stack(tab, downloads):
+    tab.set_stack(NAMES)
+    for _ in range(36):
+        tab.click(".pager button:last-child")
+    assert tab.text(".pager .number") == "Card 37 of 100"
+    assert tab.text(".message small") == "400 / 400"
+    shown = tab.shown_points()
+
+    started = time.monotonic()
+    tab.click(".printing .main")
+    tab.find("progress")
+    tab.enter('[aria-label="How human"]', "100")
+    pages = pages_of(downloads)
+    seconds = time.monotonic() - started
+
+    print(f"100 cards of 400 characters took {seconds:.1f} s")
+    assert seconds < 30
+    assert len(set(pages)) == len(pages) == 100
+    assert points_of(pages[36]) == shown != tab.shown_points()
+
+
+def save_with_the_site_gone(tab, downloads, site):
+    tab.set_stack(NAMES[:2])
+    tab.click(".pager button:last-child")
+    shutil.rmtree(site)
+    tab.click(".printing .main")
+    pages = pages_of(downloads)
+    assert len(pages) == 2 and points_of(pages[1]) == tab.shown_points()
+
+
+class StackTab(Tab):
+    def enter(self, selector, text):
+        field = f"document.querySelector({selector!r})"
+        self.read(f"({field}.value = {json.dumps(text)}, {field}.dispatchEvent("
+                  "new Event('input', {bubbles: true})))")
+
+    def text(self, selector):
+        return self.read(f"document.querySelector({selector!r}).textContent")
+
+    def set_stack(self, names):
+        self.click(".guests summary")
+        self.enter(".guests textarea", "\n".join(["Name", *names]))
+        self.enter("#message", MESSAGE)
+
+    def shown_points(self):
+        lines = "[...document.querySelectorAll('#note .line')].map(it => it.getAttribute('d'))"
+        return " ".join(self.read(lines)).split()
+
+
+def pages_of(downloads):
+    """Waits for the PDF, and gives the content of each page."""
+    path = pathlib.Path(downloads, "cards.pdf")
+    while not path.exists():
+        time.sleep(0.1)
+    file = path.read_bytes()
+    heads = re.finditer(rb"/Length (\d+) /Filter /FlateDecode >>\nstream\n", file)
+    return [file[head.end():head.end() + int(head[1])] for head in heads]
+
+
+def points_of(page):
+    lines, _ = zlib.decompress(page).decode().split("\nS\n")
+    return [f"M{x},{y}" if verb == "m" else f"{x},{y}"
+            for x, y, verb in re.findall(r"^(\d+) (\d+) ([ml])$", lines, re.MULTILINE)]
+
+
+def open_tab(browser, site, downloads):
+    tab = StackTab(browser, serve(site))
+    tab.send("Browser.setDownloadBehavior", behavior="allow", downloadPath=downloads)
+    return tab
+
+
+if __name__ == "__main__":
+    signal.signal(signal.SIGALRM, lambda *_: sys.exit("This took too long."))
+    signal.alarm(180)
+    with chromium() as browser, tempfile.TemporaryDirectory() as folder:
+        save_the_largest_stack(open_tab(browser, os.environ["SITE"], folder), folder)
+    with chromium() as browser, tempfile.TemporaryDirectory() as folder:
+        site = shutil.copytree(os.environ["SITE"], f"{folder}/site")
+        save_with_the_site_gone(open_tab(browser, site, folder), folder, site)
