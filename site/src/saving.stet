@@ -9,10 +9,14 @@ import ./stationery { Picture }
 const png_width = 7 * dots_per_inch
 const png_height = png_width * card_height / card_width
 
+// A disk takes names of up to 255 bytes, and Chromium drops a download whose name is longer.
+const longest_guest = 200
+
 // A card of a stack goes by its number and its first cell.
 fn file_stem() -> Text {
   number = ((desk.card else return "note") + 1).zero_pad(3)
-  if desk.guest is some(guest) and not guest.is_empty() { "{number}-{guest}" } else { number }
+  guest = desk.guest else ""
+  if guest.is_empty() { number } else { "{number}-{guest.first_bytes(longest_guest)}" }
 }
 
 pub fn save_svg() {

@@ -180,3 +180,10 @@ test "while the list has no cards, a note keeps its usual name" {
   expect becomes_true(10s, () => tab.downloads().size == 1)
   expect tab.downloads()[0].name == "note.png"
 }
+
+test "a first cell that's too long for a file's name is cut short, between characters" {
+  tab = open_tab("/")
+  set_stack(tab, "Hi", ["Name", "a" + "é".repeat(200)])
+  tab.click("Save as SVG")
+  expect tab.downloads()[0].name == "001-a{"é".repeat(99)}.svg"
+}
