@@ -17,6 +17,20 @@ pub fn Form.of(message: Str, columns: [Text]) -> Form {
 
   var fields = List<Field>(), start = 0, opening: Int? = none
   for at, byte in message.bytes {
+    invariant 0 <= start <= at and as_typed(fields) == message.bytes[..start]
+    invariant match opening {
+      some(from) => start <= from < at
+        and message[from] == '{'
+        and (every i in from + 1..at { message[i] != '{' and message[i] != '}' })
+      none => every i in start..at { message[i] != '{' }
+    }
+
+    invariant every closing in start..at {
+      if message[closing] == '}' {
+        every i in start..closing { message[i] != '{' }
+      }
+    }
+
     if byte == '{' { opening = at }
     if byte == '}' and opening is some(from) {
       (before, name) = (message[start..from], message[from + 1..at])

@@ -46,8 +46,12 @@ fn path_of(path: Str) -> Text {
 }
 
 fn segment_of(word: Str) -> Text {
+  claim read_segment(result) == read_move(word)
+  claim not result.has('\n')
+
   is_lifted = word.starts_with("M")
-  (x, some(y)) = (if is_lifted { word[1..] } else { word }).cut(',') else panic("it isn't x,y")
+  (across, down) = (if is_lifted { word[1..] } else { word }).cut(',')
+  (some(x), some(y)) = (across.to_int(), (down else "").to_int()) else panic("a place isn't x,y")
   if is_lifted { "{x} {y} m" } else { "{x} {y} l" }
 }
 

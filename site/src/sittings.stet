@@ -9,22 +9,40 @@ const seeds_per_sitting = 100
 
 // How many times each card has been written again, by its first seed. A line that has left the list
 // keeps its count, since it may be on its way to another place.
-pub type Rewrites = Map<Int, Int>
+pub type Rewrites = Map<Int, u32>
 
 pub fn seed_of(lines: [Line], card: Size, rewrites: Rewrites) -> Int {
+  require card < lines.size
+  claim never panics
+
   first = first_seed(lines, card)
-  first + (rewrites.get(first) else 0) * seeds_per_sitting
+  first + Int(rewrites.get(first) else 0) * seeds_per_sitting
 }
 
 pub fn first_seed(lines: [Line], card: Size) -> Int {
+  require card < lines.size
+  claim never panics
+
   fingerprint(lines[card]) * seeds_per_sitting + lines[..card].count(line => line == lines[card])
 }
 
 // This has 42 bits, so a seed stays exact in JavaScript's numbers. If it's ever worked out another
 // way, every card that someone has liked will change.
-fn fingerprint(line: Line) -> Int { Int(splitmix.mix(fnv.hash_64(line.join("\t"))) >> 22) }
+fn fingerprint(line: Line) -> Int {
+  claim never panics
+  claim 0 <= result < 1 << 42
+
+  var hash = fnv.hash_64(line[0])
+  for cell in line[1..] {
+    hash = fnv.hash_64(cell, earlier: fnv.hash_64("\t", earlier: hash))
+  }
+
+  Int(splitmix.mix(hash) >> 22)
+}
 
 pub fn write_again(edit rewrites: Rewrites, lines: [Line], card: Size) {
+  require card < lines.size
+
   // That card changes, and no other does unless two different lines have one fingerprint.
   claim seed_of(lines, card, rewrites) != seed_of(lines, card, old rewrites)
   claim every other in 0..lines.size {

@@ -13,8 +13,6 @@ const most_cards = 100
 pub data Stack { form: Form, list: GuestList }
 
 pub fn Stack.of(message: Str, list: GuestList) -> Stack {
-  claim identical(result.form, Form.of(message, list.columns)) and identical(result.list, list)
-
   Stack { form: Form.of(message, list.columns), list }
 }
 
@@ -22,8 +20,6 @@ pub fn Stack.size(self) -> Size { @list.lines.size }
 
 // The characters of one card.
 pub fn Stack.typed(self, hand: Hand, card: Size) -> List<Text> {
-  claim result == script.characters(hand, @form.filled(@list.lines[card]))
-
   script.characters(hand, @form.filled(@list.lines[card]))
 }
 
@@ -54,7 +50,8 @@ pub fn Stack.obstacle(self, hand: Hand, card: Size) -> Obstacle? {
       } else if @form.fields.any(field => field.cell(line).is_empty()) {
         any field in @form.fields {
           field.cell(line).is_empty()
-            and result == some(:empty_cell(@list.columns[field.columns[0]]))
+            and result is some(:empty_cell(name))
+            and @list.columns.get(field.columns[0]) == name
         }
       } else {
         result == Obstacle.first(hand, @typed(hand, card))
@@ -115,6 +112,10 @@ pub proof fn keeps_its_ink(
   require before.list.lines[..from].count(line => line == before.list.lines[from])
     == after.list.lines[..to].count(line => line == after.list.lines[to])
   claim identical(before.note(hand, from, manner, rewrites), after.note(hand, to, manner, rewrites))
+
+  prove seed_of(before.list.lines, from, rewrites) == seed_of(after.list.lines, to, rewrites)
+  prove identical(before.typed(hand, from), after.typed(hand, to))
+  prove (before.obstacle(hand, from) is none) == (after.obstacle(hand, to) is none)
 }
 
 // One lesson for all the cards that only lack samples, in order of first use.
