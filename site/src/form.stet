@@ -25,12 +25,6 @@ pub fn Form.of(message: Str, columns: [Text]) -> Form {
       none => every i in start..at { message[i] != '{' }
     }
 
-    invariant every closing in start..at {
-      if message[closing] == '}' {
-        every i in start..closing { message[i] != '{' }
-      }
-    }
-
     if byte == '{' { opening = at }
     if byte == '}' and opening is some(from) {
       (before, name) = (message[start..from], message[from + 1..at])

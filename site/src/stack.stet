@@ -114,8 +114,6 @@ pub proof fn keeps_its_ink(
   claim identical(before.note(hand, from, manner, rewrites), after.note(hand, to, manner, rewrites))
 
   prove seed_of(before.list.lines, from, rewrites) == seed_of(after.list.lines, to, rewrites)
-  prove identical(before.typed(hand, from), after.typed(hand, to))
-  prove (before.obstacle(hand, from) is none) == (after.obstacle(hand, to) is none)
 }
 
 // One lesson for all the cards that only lack samples, in order of first use.
