@@ -86,6 +86,18 @@ test "writing the single note again leaves the stack's cards alone" {
   expect ink_of(tab) == liked
 }
 
+test "two tabs can each rewrite a card, and both cards are kept" {
+  first = open_tab("/")
+  set_stack(first, "Hello", ["Name", "Ann", "Ben"])
+  before = inks_of(first)
+  second = open_tab("/")
+  first.click("Write it again")
+  second.click("Write it again")
+  liked = [ink_of(second), ink_of(first)]
+  first.reload()
+  expect inks_of(first) == liked and liked[0] != before[0] and liked[1] != before[1]
+}
+
 test "a draft from before there were lists still opens" {
   tab = open_tab("/")
   tab.store(:local, "draft", `{"message":"Hi","humanity":70,"writer":"edith","seed":4}`)
