@@ -1,16 +1,10 @@
 import json
 import random
-import test_tabs { BrowserTab, becomes_true, css, open_tab }
+import test_tabs { BrowserTab, css, open_tab }
 import ./fixtures { hand_of, slash }
-import ./reading { draw }
+import ./reading { draw, load }
 
 with test_tabs
-
-fn load(tab: BrowserTab, contents: [u8], notice: Str) {
-  tab.add_file("hand.json", "application/json", contents)
-  tab.type(css("input[type=file]"), "hand.json")
-  expect becomes_true(2s, () => tab.has_text(css(".toasts"), notice))
-}
 
 test "a backup carries a hand to another device, and loading it twice adds nothing" {
   set_time_limit(120s)

@@ -1,5 +1,5 @@
 // These write samples and read the card back, for the page tests.
-import test_tabs { BrowserTab, css }
+import test_tabs { BrowserTab, becomes_true, css }
 
 fn letter_at(place: Int) -> Text { "#note .letter:nth-of-type({place + 1})" }
 
@@ -67,3 +67,10 @@ pub fn draw(tab: BrowserTab, box: Int, places: [(Int, Int)]) {
 }
 
 pub fn pad(box: Int) -> Text { css(".box:nth-child({box}) .pad") }
+
+// Adds a file as a backup, and waits for the notice.
+pub fn load(tab: BrowserTab, contents: [u8], notice: Str) {
+  tab.add_file("hand.json", "application/json", contents)
+  tab.type(css("input[type=file]"), "hand.json")
+  expect becomes_true(2s, () => tab.has_text(css(".toasts"), notice))
+}
