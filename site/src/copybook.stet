@@ -2,7 +2,7 @@
 // saved as the pen lifts, so there's never anything left to confirm.
 import storage
 import extra/undo
-import ./hand { BoxIndex, Hand, Sample, Sheet, Stroke }
+import ./hand { BoxIndex, Hand, Sheet, Stroke }
 
 // Some characters to write, and the one that's open.
 pub data Lesson { symbols: List<Text>, at: Int } where 0 <= at < symbols.size
@@ -41,16 +41,18 @@ pub fn open(symbols: [Text], at: Int = 0) {
 pub fn close() { @lesson = none }
 
 pub fn add_stroke(symbol: Str, box: BoxIndex, stroke: Stroke) {
-  var sheet = @own.sheet(symbol)
-  @history.record(sheet)
-  sheet.boxes[box].strokes.push(stroke)
-  save(symbol, sheet)
+  revise(symbol, sheet => sheet.add_stroke(box, stroke))
 }
 
-pub fn clear(symbol: Str, box: BoxIndex) {
+pub fn clear(symbol: Str, box: BoxIndex) { revise(symbol, sheet => sheet.clear(box)) }
+
+pub fn toggle_star(symbol: Str, box: BoxIndex) { revise(symbol, sheet => sheet.toggle_star(box)) }
+
+// Makes a change that Undo can take back.
+fn revise(symbol: Str, change: fn(edit Sheet)) {
   var sheet = @own.sheet(symbol)
   @history.record(sheet)
-  sheet.boxes[box] = Sample {}
+  change(edit sheet)
   save(symbol, sheet)
 }
 

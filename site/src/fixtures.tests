@@ -3,7 +3,7 @@ import random
 import ./crossing { Point, Trail }
 import ./curve { Vector }
 import ./edith { ediths_hand }
-import ./hand { Hand, Sample, Spot, Stroke, box_bottom, box_top, box_width }
+import ./hand { BoxIndex, Hand, Sample, Sheet, Spot, Stroke, box_bottom, box_top, box_width }
 import ./ink { to_vector }
 import ./shape { Bounds }
 
@@ -20,6 +20,22 @@ pub fn hand_of(characters: Str) -> Hand {
     _ = hand.add(symbol, slash(60 + 20 * hand.samples(symbol).size))
   }
 
+  hand
+}
+
+// A sheet with these samples in its boxes, even if some are empty or the same.
+pub fn sheet_of(boxes: [Sample]) -> Sheet {
+  var sheet = Sheet()
+  for box, sample in boxes {
+    for line in sample.strokes { sheet.add_stroke(box, line) }
+  }
+
+  sheet
+}
+
+// The hand once that box's star has been pressed.
+pub fn starring(take hand: Hand, symbol: Str, box: BoxIndex) -> Hand {
+  hand.sheets[symbol].toggle_star(box)
   hand
 }
 

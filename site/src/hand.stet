@@ -50,10 +50,42 @@ pub fn Sample.is_like(self, other: Sample) -> Bool {
   true
 }
 
-// The boxes for one character. Any of them may be left empty.
-pub data Sheet { boxes: List<Sample> } where boxes.size == boxes_per_sheet
+// The boxes for one character. Any of them may be left empty, and one may be starred as the best.
+pub type Sheet { pub readonly boxes: List<Sample>, pub readonly star: BoxIndex? = none }
+  where boxes.size == boxes_per_sheet
+  // A star is only ever on a written sample.
+  claim if @star is some(box) { @boxes[box].strokes.size >= 1 }
+
+pub Sheet is Json
 
 pub fn Sheet.new() -> Sheet { Sheet { boxes: List.filled(boxes_per_sheet, Sample {}) } }
+
+pub fn Sheet.starred(self) -> Sample? { @boxes[try @star] }
+
+pub fn Sheet.add_stroke(edit self, box: BoxIndex, stroke: Stroke) {
+  claim @star == old @star
+
+  @boxes[box].strokes.push(stroke)
+}
+
+pub fn Sheet.clear(edit self, box: BoxIndex) {
+  claim @star == if old @star == box { none } else { old @star }
+
+  if @star == box { @star = none }
+  @boxes[box] = Sample {}
+}
+
+// Moves the star to a written box, or takes it away if it's there already.
+pub fn Sheet.toggle_star(edit self, box: BoxIndex) {
+  // Starring never changes or loses a sample.
+  claim identical(@boxes, old @boxes)
+  claim if @boxes[box].strokes.is_empty() { @star == old @star }
+  claim if old @star == box { @star is none }
+  claim if old @star != box and @boxes[box].strokes.size >= 1 { @star == box }
+
+  if not @boxes[box].is_written() { return }
+  @star = if @star == box { none } else { box }
+}
 
 pub data Hand { sheets: Map<Text, Sheet> }
 pub Hand is Json

@@ -1,4 +1,4 @@
-import ./fixtures { hand_of, slash, stroke }
+import ./fixtures { hand_of, slash, starring, stroke }
 
 test "an empty box isn't a sample" {
   var hand = Hand()
@@ -38,4 +38,15 @@ test "a sample is like itself moved sideways, but not raised, or with its dot mo
   expect not i.is_like(Sample { strokes: [stroke([(50, -110), (50, -10)]), stroke([(50, -160)])] })
   expect not i.is_like(Sample { strokes: [i.strokes[0], stroke([(90, -150)])] })
   expect not i.is_like(Sample { strokes: [i.strokes[0]] })
+}
+
+test "a saved star reads back, unless it's on an empty box or on none" {
+  saved = json.encode(starring(hand_of("aa"), "a", 1))
+  expect json.try_decode<Hand>(saved)?.sheet("a").star == 1
+  expect json.try_decode<Hand>(saved.replace(`"star":1`, `"star":` + each("2", "3", "-1"))) is none
+}
+
+test "an empty box takes no star, and doesn't take it from another" {
+  expect starring(hand_of("a"), "a", 1) == hand_of("a")
+  expect starring(starring(hand_of("a"), "a", 0), "a", 1).sheet("a").star == 0
 }

@@ -25,6 +25,9 @@ h2 b {
 
 .boxes { display: grid; grid-template-columns: repeat(3, 1fr); gap: 0.25rem 1rem }
 .box { display: grid; gap: 0.25rem; justify-items: center }
+.box-tools { display: flex; gap: 0.25rem }
+.star[aria-pressed="true"] { color: var(--red) }
+.star[aria-pressed="true"] :global(svg) { fill: currentColor }
 .legend { grid-column: 1 / -1; color: var(--pencil) }
 
 footer { display: flex; flex-direction: row; gap: 0.5rem }

@@ -65,7 +65,8 @@ view Boxes(symbol: Str, edit pointers: Pointers) {
 }
 
 view SampleBox(symbol: Str, box: BoxIndex, edit pointers: Pointers) {
-  live sample = copybook.own.sheet(symbol).boxes[box]
+  live sheet = copybook.own.sheet(symbol)
+  live sample = @sheet.boxes[box]
 
   <div class="box">
     <Pad
@@ -74,14 +75,25 @@ view SampleBox(symbol: Str, box: BoxIndex, edit pointers: Pointers) {
       pointers={edit @pointers}
       on.stroke={copybook.add_stroke(symbol, box, value)}
     />
-    <button
-      class="ghost small"
-      aria-label="Clear sample {box + 1}"
-      disabled={not @sample.is_written()}
-      on.click={copybook.clear(symbol, box)}
-    >
-      <Icon name={icons.eraser}/>"Clear"
-    </button>
+    <div class="box-tools">
+      <button
+        class="ghost small"
+        aria-label="Clear sample {box + 1}"
+        disabled={not @sample.is_written()}
+        on.click={copybook.clear(symbol, box)}
+      >
+        <Icon name={icons.eraser}/>"Clear"
+      </button>
+      <button
+        class="ghost small icon star"
+        aria-label="Star sample {box + 1}"
+        aria-pressed={@sheet.star == box}
+        disabled={not @sample.is_written()}
+        on.click={copybook.toggle_star(symbol, box)}
+      >
+        <Icon name={icons.star}/>
+      </button>
+    </div>
   </div>
 }
 

@@ -1,5 +1,5 @@
-import test_tabs { BrowserTab, css, open_tab }
-import ./reading { draw, pad }
+import test_tabs { BrowserTab, css, open_blank_tab, open_tab }
+import ./reading { draw, pad, stars_of }
 
 with test_tabs
 
@@ -49,6 +49,75 @@ test "Undo takes back a stroke or a Clear, but nothing on another sheet" {
   expect tab.is_visible("2 of 26") and ink_in(tab, 1) == "" and tab.is_disabled("Undo")
   tab.click("Back")
   expect ink_in(tab, 1) == "M100,0 100,0"
+}
+
+// The first and third boxes each have a dot.
+fn open_with_two_dots() -> BrowserTab {
+  tab = open_sheet("a")
+  draw(tab, 1, [(100, 0)])
+  draw(tab, 3, [(200, 0)])
+  tab
+}
+
+test "a star is put on, moved and taken off from the keyboard, and no sample changes" {
+  tab = open_with_two_dots()
+  expect stars_of(tab) == [] and tab.is_disabled("Star sample 2")
+  tab.press_in("Clear sample 1", "tab")
+  tab.press("enter")
+  expect stars_of(tab) == [1] and tab.is_focused("Star sample 1")
+  tab.press_in("Star sample 3", "space")
+  expect stars_of(tab) == [3]
+  tab.press("space")
+  expect stars_of(tab) == []
+  expect [1, 2, 3].map(box => ink_in(tab, box)) == ["M100,0 100,0", "", "M200,0 200,0"]
+}
+
+test "a stroke keeps a star, Clear removes it, and Undo takes back each change in turn" {
+  tab = open_with_two_dots()
+  tab.click("Star sample 1")
+  tab.click("Star sample 3")
+  draw(tab, 3, [(250, 0)])
+  expect stars_of(tab) == [3]
+  tab.click("Clear sample 3")
+  expect stars_of(tab) == [] and tab.is_disabled("Star sample 3")
+  tab.click("Undo")
+  expect stars_of(tab) == [3] and ink_in(tab, 3) == "M200,0 200,0 M250,0 250,0"
+  tab.click("Undo")
+  expect stars_of(tab) == [3] and ink_in(tab, 3) == "M200,0 200,0"
+  tab.click("Undo")
+  expect stars_of(tab) == [1]
+  tab.click("Undo")
+  expect stars_of(tab) == [] and ink_in(tab, 3) == "M200,0 200,0"
+}
+
+test "two tabs share one star, and either can clear its box" {
+  set_time_limit(120s)
+  (first, second) = (open_with_two_dots(), open_tab("/"))
+  second.click("a: 2 samples")
+  first.click("Star sample 1")
+  second.click("Star sample 3")
+  expect stars_of(first) == [3] and first.is_disabled("Undo")
+  draw(first, 2, [(150, 0)])
+  expect stars_of(second) == [3]
+  first.click("Clear sample 3")
+  expect stars_of(second) == [] and second.is_disabled("Star sample 3")
+}
+
+test "on a phone, each star is beside its Clear and under its own box" {
+  set_time_limit(120s)
+  tab = open_blank_tab()
+  tab.add_touch_screen()
+  tab.visit("/")
+  (width, height) = each((320, 568), (390, 800), (568, 300), (740, 360))
+  tab.resize(width, height)
+  tab.click("Write my alphabet")
+  expect not tab.overflows_horizontally(css("dialog, .sheet"))
+  for box in 1..=3 {
+    frame = tab.bounding_box(pad(box))
+    (clear, star) = (tab.bounding_box("Clear sample {box}"), tab.bounding_box("Star sample {box}"))
+    expect frame.x <= clear.x and clear.x + clear.width <= star.x and star.y == clear.y
+    expect star.x + star.width <= frame.x + frame.width and min(star.width, star.height) >= 24.0
+  }
 }
 
 test "an interrupted stroke is dropped, and a second finger leaves no mark" {

@@ -74,3 +74,8 @@ pub fn load(tab: BrowserTab, contents: [u8], notice: Str) {
   tab.type(css("input[type=file]"), "hand.json")
   expect becomes_true(2s, () => tab.has_text(css(".toasts"), notice))
 }
+
+// The boxes of the lesson whose stars are lit.
+pub fn stars_of(tab: BrowserTab) -> List<Int> {
+  [1, 2, 3].filter(box => tab.attribute("Star sample {box}", "aria-pressed") == "true")
+}

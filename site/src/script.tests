@@ -1,5 +1,4 @@
-import ./fixtures { hand_of, jumble, slash, stroke }
-import ./hand { Sheet }
+import ./fixtures { hand_of, jumble, sheet_of, slash, stroke }
 
 fn choices(hand: Hand, message: Str, variety: F64) -> List<Int>? {
   picks = try pick_samples(hand, symbols.split(message), variety, 7)
@@ -36,7 +35,7 @@ test "with full variety, every sample gets used" {
 }
 
 fn hand_with_ls(boxes: [Sample]) -> Hand {
-  Hand { sheets: Map.of(["l"], it => (it, Sheet { boxes })) }
+  Hand { sheets: Map.of(["l"], it => (it, sheet_of(boxes))) }
 }
 
 fn stem(x: Int) -> Sample { Sample { strokes: [stroke([(x, -200), (x, 0)])] } }
