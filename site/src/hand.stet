@@ -110,6 +110,11 @@ pub fn Hand.samples(self, symbol: Str) -> List<Sample> {
   @sheet(symbol).boxes.filter(sample => sample.is_written())
 }
 
+// The starred sample's place among a character's samples, which leave out the empty boxes.
+pub fn Hand.starred_choice(self, symbol: Str) -> Size? {
+  @samples(symbol).find(try @sheet(symbol).starred())
+}
+
 pub fn Hand.knows(self, symbol: Str) -> Bool { not @samples(symbol).is_empty() }
 
 pub fn Hand.is_empty(self) -> Bool { not @sheets.any((symbol, _) => @knows(symbol)) }

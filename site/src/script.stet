@@ -37,8 +37,9 @@ pub fn lacks(hand: Hand, symbol: Str) -> Bool {
   needs_ink(symbol) and not hand.knows(symbol)
 }
 
-// Gives none until every symbol has a sample. `variety` is the chance that a letter is picked at
-// random. Otherwise the first sample is used, unless that would repeat the one before it.
+// Gives none until every symbol has a sample. `variety` is the chance that a letter with no star is
+// picked at random. Otherwise its starred sample is used, or else its first, unless that would
+// repeat the one before it.
 pub fn pick_samples(hand: Hand, typed: [Text], variety: F64, seed: Int) -> List<Pick>? {
   claim (result is none) == typed.any(symbol => lacks(hand, symbol))
   claim if result is some(picks) {
@@ -68,7 +69,7 @@ fn pick_after(previous: read Pick?, hand: Hand, symbol: Str, wish: Size) -> Pick
 
   if not needs_ink(symbol) { return Pick { symbol } }
   samples = hand.samples(symbol)
-  var choice = wish % samples.size
+  var choice = hand.starred_choice(symbol) else (wish % samples.size)
   if previous is some(before) and before.symbol == symbol {
     if choice == before.choice {
       choice = if choice + 1 < samples.size { choice + 1 } else { 0 }

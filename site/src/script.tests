@@ -1,4 +1,4 @@
-import ./fixtures { hand_of, jumble, sheet_of, slash, stroke }
+import ./fixtures { babble, hand_of, jumble, scribbled_hand, sheet_of, slash, starring, stroke }
 
 fn choices(hand: Hand, message: Str, variety: F64) -> List<Int>? {
   picks = try pick_samples(hand, symbols.split(message), variety, 7)
@@ -56,5 +56,47 @@ test "stems and slashes alternate, whichever boxes they're in" (seed: u8) {
     else panic("a sample is missing")
   for i in 1..6 {
     expect (picks[i - 1].sample == slash(60)) != (picks[i].sample == slash(60))
+  }
+}
+
+test "a starred sample is used whatever the variety, though an earlier box is empty" {
+  hand = starring(hand_with_ls([Sample {}, stem(150), slash(60)]), "l", 2)
+  expect choices(hand, "l l l l", each(0.0, 0.5, 1.0)) == [1, 0, 1, 0, 1, 0, 1]
+}
+
+test "a doubled letter begins with its starred sample, and goes on to the next that differs" {
+  variety = each(0.0, 1.0)
+  expect choices(starring(hand_of("aaa"), "a", 1), "aaaa aa", variety) == [1, 2, 1, 2, 0, 1, 2]
+  expect choices(starring(hand_of("aaa"), "a", 2), "aaa", variety) == [2, 0, 2]
+  expect choices(starring(hand_of("a"), "a", 0), "aa", variety) == [0, 0]
+  copied = starring(hand_with_ls([slash(60), stem(150), stem(170)]), "l", 1)
+  expect choices(copied, "lll", variety) == [1, 0, 1]
+}
+
+test "stars change no other character's samples, and only give way to a doubled letter" (
+  seed: u16,
+) {
+  bare = scribbled_hand(seed)
+  var hand = bare, rng = random.stream(seed, 2), best = Map<Text, Sample>()
+  for symbol in bare.sheets.keys() {
+    if rng.below(2) == 0 { continue }
+    box = rng.below(bare.samples(symbol).size)
+    hand = starring(hand, symbol, box)
+    best[symbol] = bare.samples(symbol)[box]
+  }
+
+  (typed, variety) = (symbols.split(babble(seed, 60)), each(0.0, 0.5, 1.0))
+  (some(before), some(after)) = (
+    pick_samples(bare, typed, variety, seed),
+    pick_samples(hand, typed, variety, seed),
+  ) else panic("a sample is missing")
+  var repeats = 0
+  for i, symbol in typed {
+    repeats = if i > 0 and typed[i - 1] == symbol { repeats + 1 } else { 0 }
+    if best.get(symbol) is some(sample) {
+      expect (after[i].sample == sample) == (repeats % 2 == 0 or bare.samples(symbol).size == 1)
+    } else {
+      expect after[i] == before[i]
+    }
   }
 }

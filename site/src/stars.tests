@@ -1,10 +1,133 @@
 // These try stars through the whole page.
 import codec
+import json
 import sha256
 import test_tabs { BrowserTab, css, open_tab }
-import ./reading { ink_of, load, set_stack }
+import ./fixtures { sheet_of }
+import ./hand { Hand, Sample, Spot }
+import ./reading { draw, has_part, ink_of, load, points_of, set_stack, stars_of }
 
 with test_tabs
+
+// A sample with this many strokes, by which it can be told from the others on a card.
+fn comb(teeth: Int) -> Sample {
+  Sample {
+    strokes: List.filled_by(teeth, i => [Spot { x: 50 * i, y: -100 }, Spot { x: 50 * i, y: 0 }]),
+  }
+}
+
+// The first, second and third samples of a, b and n have one, two and three strokes.
+fn open_own_hand(browser: Str = "desk") -> BrowserTab {
+  hand = Hand { sheets: Map.of(["a", "b", "n"], it => (it, sheet_of([1, 2, 3].map(comb)))) }
+  tab = open_tab("/", browser: browser)
+  tab.store(:unsent, "hand", json.encode(hand))
+  tab.type("Your message", "banana")
+  tab.click("My own")
+  tab
+}
+
+fn strokes_in(path: Str) -> Int { path.bytes.count(it => it == 'M') }
+
+// The box that each letter on the card came from.
+fn boxes_used(tab: BrowserTab) -> List<Int> { ink_of(tab).map(path => strokes_in(path)) }
+
+fn tile(symbol: Str) -> Text { css(".tile[aria-label^=\"{symbol}:\"]") }
+
+fn press_star(tab: BrowserTab, symbol: Str, box: Int) {
+  tab.click(tile(symbol))
+  tab.click("Star sample {box}")
+  tab.click("Close")
+}
+
+// The boxes that "banana" uses along the dial, in two sittings.
+fn along_the_dial(tab: BrowserTab) -> List<List<Int>> {
+  var used = List<List<Int>>()
+  for _ in 0..2 {
+    for humanity in ["0", "25", "62", "100"] {
+      tab.type("How human", humanity)
+      used.push(boxes_used(tab))
+    }
+
+    tab.click("Write it again")
+  }
+
+  used
+}
+
+test "every a is the starred one, all along the dial, and the b and the n's are as they were" {
+  set_time_limit(120s)
+  (bare, starred) = (open_own_hand(), open_own_hand(browser: "laptop"))
+  press_star(starred, "a", 2)
+  (before, after) = (along_the_dial(bare), along_the_dial(starred))
+  expect before[0] == [1, 1, 1, 1, 1, 1] and before[3] != before[7]
+  for i, used in before { expect after[i] == [used[0], 2, used[2], 2, used[4], 2] }
+}
+
+test "a star moves, and once it's taken away the note is what it was" {
+  set_time_limit(120s)
+  tab = open_own_hand()
+  before = ink_of(tab)
+  press_star(tab, "a", 2)
+  press_star(tab, "a", 3)
+  expect boxes_used(tab) is [_, 3, _, 3, _, 3] and ink_of(tab) != before
+  press_star(tab, "a", 3)
+  expect ink_of(tab) == before
+}
+
+test "a star stays when another box is cleared, and comes back with its own sample" {
+  set_time_limit(120s)
+  tab = open_own_hand()
+  press_star(tab, "a", 3)
+  tab.click(tile("a"))
+  tab.click("Clear sample 1")
+  expect stars_of(tab) == [3] and tab.is_disabled("Star sample 1")
+  tab.click("Close")
+  expect boxes_used(tab) is [_, 3, _, 3, _, 3]
+
+  tab.click(tile("a"))
+  tab.click("Clear sample 3")
+  expect stars_of(tab) == []
+  tab.click("Undo")
+  expect stars_of(tab) == [3]
+  tab.reload()
+  expect boxes_used(tab) is [_, 3, _, 3, _, 3]
+  tab.click(tile("a"))
+  expect stars_of(tab) == [3]
+}
+
+test "a starred letter is still joined and slanted, and a doubled one still has two samples" {
+  set_time_limit(120s)
+  tab = open_own_hand()
+  press_star(tab, "a", 2)
+  tab.type("Your message", "naaa")
+  tab.type("How human", "25")
+  expect boxes_used(tab) is [_, 2, 3, 2] and has_part(tab, 1, "join") and has_part(tab, 2, "join")
+  expect points_of(tab, 1)[0].0 == points_of(tab, 1)[1].0
+  tab.type("How human", "100")
+  expect points_of(tab, 1)[0].0 != points_of(tab, 1)[1].0
+}
+
+test "in Edith's hand, a star only counts for a character that she borrows" {
+  set_time_limit(120s)
+  tab = open_own_hand()
+  tab.click("Borrow Edith’s")
+  before = ink_of(tab)
+  tab.type("Your message", "Zoë")
+  tab.click(css(".note-card button"))
+  draw(tab, 1, [(100, -100), (100, 0)])
+  for x in [100, 150] { draw(tab, 2, [(x, -100), (x, 0)]) }
+  tab.click("Star sample 2")
+  tab.click("Done")
+  press_star(tab, "a", 2)
+  for humanity in ["0", "100"] {
+    tab.type("How human", humanity)
+    expect boxes_used(tab) is [_, _, 2]
+  }
+
+  tab.type("Your message", "banana")
+  tab.type("How human", "62")
+  expect ink_of(tab) == before
+}
 
 // A hand as the page saved it, and backed it up, before there were stars.
 const older_hand = `{"sheets":{"a":{"boxes":[`
