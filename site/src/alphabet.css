@@ -15,6 +15,7 @@ h3 { margin: 1.4rem 0 0.5rem; font-family: inherit }
 .tiles { display: grid; grid-template-columns: repeat(auto-fill, minmax(2.55rem, 1fr)); gap: 4px }
 
 .tile {
+  position: relative;
   display: grid;
   grid-template: 3.1rem auto / 100%;
   place-items: center;
@@ -29,6 +30,9 @@ h3 { margin: 1.4rem 0 0.5rem; font-family: inherit }
 .tile:hover { border-color: var(--red); background: var(--paper) }
 .tile svg { width: 100%; height: 100%; stroke-width: 12 }
 .unwritten { font: 1.3rem var(--font-heading); color: var(--pencil) }
+
+.star { position: absolute; top: 2px; right: 2px; color: var(--red) }
+.star :global(svg) { display: block; width: 0.65rem; height: 0.65rem; fill: currentColor }
 
 .pips { display: flex; gap: 3px }
 .pips i { width: 5px; height: 5px; border-radius: 50%; background: var(--edge) }

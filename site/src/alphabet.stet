@@ -1,4 +1,5 @@
 // This shows every character of your hand, each as a tile that opens its sheet.
+import icons { Icon }
 import ./backup { Backup, UnsavedWarning }
 import ./copybook
 import ./desk
@@ -60,20 +61,23 @@ view Tiles(group: Group) {
       <Tile
         symbol={symbol}
         samples={copybook.own.samples(symbol)}
+        starred={copybook.own.sheet(symbol).starred()}
         on.open={copybook.open(@members, i)}
       />
     }
   </div>
 }
 
-view Tile(symbol: Str, samples: [Sample], on.open) {
+view Tile(symbol: Str, samples: [Sample], starred: Sample?, on.open) {
+  live mention = if starred is none { "" } else { ", with a star" }
+
   <button
     class="plain tile"
     class.written={not samples.is_empty()}
-    aria-label="{symbol}: {samples.size.with_noun("sample", "samples")}"
+    aria-label="{symbol}: {samples.size.with_noun("sample", "samples")}{@mention}"
     on.click={on.open()}
   >
-    if samples.first() is some(sample) {
+    if (starred else samples.first()) is some(sample) {
       strokes = Shape.of(sample).strokes
       box = Bounds.of(strokes)
       <svg viewBox="{(box.left + box.right) / 2.0 - 140.0} -225 280 335" aria-hidden="true">
@@ -82,6 +86,7 @@ view Tile(symbol: Str, samples: [Sample], on.open) {
     } else {
       <span class="unwritten">{symbol}</span>
     }
+    if starred is not none { <span class="star"><Icon name={icons.star}/></span> }
     <span class="pips">
       for box in 0..boxes_per_sheet { <i class.filled={box < samples.size}></i> }
     </span>

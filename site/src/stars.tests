@@ -63,6 +63,20 @@ test "every a is the starred one, all along the dial, and the b and the n's are 
   for i, used in before { expect after[i] == [used[0], 2, used[2], 2, used[4], 2] }
 }
 
+test "a tile shows its starred sample and a star, or else its first sample" {
+  tab = open_own_hand()
+  press_star(tab, "a", 2)
+  expect tab.count(css(".tile .star")) == 1 and tab.count(css(`[aria-label^="a:"] .star`)) == 1
+  expect box_on_tile(tab, "a: 3 samples, with a star") == 2
+    and box_on_tile(tab, "b: 3 samples") == 1
+  press_star(tab, "a", 2)
+  expect tab.count(css(".tile .star")) == 0 and box_on_tile(tab, "a: 3 samples") == 1
+}
+
+fn box_on_tile(tab: BrowserTab, label: Str) -> Int {
+  strokes_in(tab.attribute(css("[aria-label=\"{label}\"] .line"), "d") else "")
+}
+
 test "a star moves, and once it's taken away the note is what it was" {
   set_time_limit(120s)
   tab = open_own_hand()
