@@ -80,12 +80,13 @@ test "samples that aren't of one visible character are left out, and get no tile
   expect tab.is_visible("e\u{301}: 1 sample") and tab.count(css(".tile")) == tiles + 1
 }
 
-test "a backup with a stroke, a sheet or a spot that the page couldn't have made is refused" {
+test "a backup with a stroke, a sheet, a spot or a star that the page couldn't have made is refused" {
   good = json.encode(hand_of("a"))
   (part, damage) = each(
     (`[{"x":0,"y":0},{"x":60,"y":-100}]`, "[]"),
     (`,{"strokes":[]}]`, "]"),
     (`"x":60`, `"x":361`),
+    (`{"strokes":[]}]`, `{"strokes":[]}],"star":2`),
   )
 
   expect good.contains(part)

@@ -120,7 +120,8 @@ pub fn Hand.knows(self, symbol: Str) -> Bool { not @samples(symbol).is_empty() }
 pub fn Hand.is_empty(self) -> Bool { not @sheets.any((symbol, _) => @knows(symbol)) }
 
 // Puts a sample in the first empty box. Returns false if there's no room, or it's there already.
-pub fn Hand.add(edit self, symbol: Str, sample: Sample) -> Bool {
+// If it's the `best` one, it's starred too, unless another is.
+pub fn Hand.add(edit self, symbol: Str, sample: Sample, best: Sample? = none) -> Bool {
   claim if not result { identical(self, old self) }
   claim every other: Text {
     other == symbol or @sheets.get(other) == (old @sheets).get(other)
@@ -133,6 +134,7 @@ pub fn Hand.add(edit self, symbol: Str, sample: Sample) -> Bool {
   if sheet.boxes.has(sample) { return false }
   free = sheet.boxes.find_where(other => not other.is_written()) else return false
   sheet.boxes[free] = sample
+  if sheet.star is none and best == sample { sheet.toggle_star(free) }
   @sheets[symbol] = sheet
   true
 }
@@ -173,13 +175,15 @@ pub fn Hand.absorb(edit self, other: Hand) -> Int {
       if is_writable(done) { @sheet(done).has_all_that_fit(other.samples(done)) }
     }
 
-    if is_writable(symbol) { added += @add_all(symbol, other.samples(symbol)) }
+    if is_writable(symbol) {
+      added += @add_all(symbol, other.samples(symbol), other.sheet(symbol).starred())
+    }
   }
 
   added
 }
 
-fn Hand.add_all(edit self, symbol: Str, samples: [Sample]) -> Int {
+fn Hand.add_all(edit self, symbol: Str, samples: [Sample], best: Sample?) -> Int {
   proved require samples.all(sample => sample.is_written())
   claim every other: Text {
     other == symbol or @sheets.get(other) == (old @sheets).get(other)
@@ -190,7 +194,7 @@ fn Hand.add_all(edit self, symbol: Str, samples: [Sample]) -> Int {
 
   var added = 0
   for sample in samples {
-    if @add(symbol, sample) { added += 1 }
+    if @add(symbol, sample, best: best) { added += 1 }
   }
 
   added

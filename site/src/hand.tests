@@ -50,3 +50,22 @@ test "an empty box takes no star, and doesn't take it from another" {
   expect starring(hand_of("a"), "a", 1) == hand_of("a")
   expect starring(starring(hand_of("a"), "a", 0), "a", 1).sheet("a").star == 0
 }
+
+test "a backup's star goes with its sample, to whichever box that lands in" {
+  var hand = hand_of("a"), other = Hand()
+  other.sheets["a"] = each(
+    Sheet { boxes: [Sample {}, Sample {}, slash(1)], star: 2 },
+    Sheet { boxes: [slash(1), slash(60), Sample {}], star: 0 },
+    Sheet { boxes: [slash(1), Sample {}, slash(1)], star: 2 },
+  )
+
+  expect hand.absorb(other) == 1
+  expect hand.sheet("a") == Sheet { boxes: [slash(60), slash(1), Sample {}], star: 1 }
+}
+
+test "a starred sample that's yours already, or that doesn't fit, stars no other" {
+  var hand = hand_of("aa"), other = Hand()
+  other.sheets["a"] = Sheet { boxes: [slash(1), slash(each(80, 2)), Sample {}], star: 1 }
+  expect hand.absorb(other) == 1
+  expect hand.sheet("a") == Sheet { boxes: [slash(60), slash(80), slash(1)] }
+}

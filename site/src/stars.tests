@@ -3,7 +3,7 @@ import codec
 import json
 import sha256
 import test_tabs { BrowserTab, css, open_tab }
-import ./fixtures { sheet_of }
+import ./fixtures { hand_of, sheet_of, starring }
 import ./hand { Hand, Sample, Spot }
 import ./reading { draw, has_part, ink_of, load, points_of, set_stack, stars_of }
 
@@ -143,6 +143,31 @@ test "in Edith's hand, a star only counts for a character that she borrows" {
   expect ink_of(tab) == before
 }
 
+test "a backup's sample keeps its star, unless its character has one or has no room" {
+  set_time_limit(120s)
+  tablet = open_own_hand()
+  tablet.click(tile("a"))
+  tablet.click("Clear sample 3")
+  tablet.click("Star sample 2")
+  tablet.click("Close")
+  tablet.click("Back up my hand")
+
+  // The six samples of b and n are added each time.
+  (own, notice, label, stars): (Hand, Str, Str, List<Int>) = each(
+    (Hand(), "Added 8 samples.", "a: 2 samples, with a star", [2]),
+    (starring(hand_of("a"), "a", 0), "Added 8 samples.", "a: 3 samples, with a star", [1]),
+    (hand_of("aaa"), "Added 6 samples.", "a: 3 samples", []),
+  )
+
+  laptop = open_tab("/", browser: "laptop")
+  laptop.store(:unsent, "hand", json.encode(own))
+  load(laptop, tablet.downloads()[0].body, notice)
+  laptop.reload()
+  expect box_on_tile(laptop, label) == (stars.first() else 1)
+  laptop.click(label)
+  expect stars_of(laptop) == stars
+}
+
 // A hand as the page saved it, and backed it up, before there were stars.
 const older_hand = `{"sheets":{"a":{"boxes":[`
   + `{"strokes":[[{"x":0,"y":0},{"x":60,"y":-100}]]},`
@@ -165,6 +190,7 @@ test "a hand or a backup from before stars has all its samples, and its cards ke
   }
 
   expect tab.is_visible("a: 3 samples") and tab.is_visible("n: 2 samples")
+  expect tab.count(css(".tile .star")) == 0
   tab.click("My own")
   set_stack(tab, `naan {name}`, ["Name", "anna", "nana"])
   var prints = List<Text>()
