@@ -1,5 +1,6 @@
 #!/usr/bin/env python3
-"""The largest stack is saved in time, by a real worker, and a stack can be saved with no network.
+"""A real worker saves the largest stack in time, and a starred hand's as it's shown. A stack can
+also be saved with no network.
 
 A page test's worker and clock are simulated, so this uses the built site.
 """
@@ -42,6 +43,24 @@ def save_the_largest_stack(tab, downloads):
     assert points_of(pages[36]) == shown != tab.shown_points()
 
 
+def save_in_a_starred_hand(tab, downloads):
+    tab.click(".whose .segmented button:last-child")
+    tab.click('[aria-label="a: 0 samples"]')
+    for box in [1, 2, 2]:
+        tab.press(f'[aria-label="Sample {box}"]', "mouse", slide=40)
+    tab.click('[aria-label="Star sample 2"]')
+    tab.click('dialog [aria-label="Close"]')
+    tab.set_stack(["a a a", "a a a a"], message="{name}")
+    tab.click(".pager button:last-child")
+    shown = tab.shown_points()
+    tab.click(".printing .main")
+    pages = pages_of(downloads)
+
+    # The starred a has two strokes.
+    assert sum(point.startswith("M") for point in shown) == 8
+    assert len(pages) == 2 and points_of(pages[1]) == shown
+
+
 def save_with_the_site_gone(tab, downloads, site):
     tab.set_stack(NAMES[:2])
     tab.click(".pager button:last-child")
@@ -60,10 +79,10 @@ class StackTab(Tab):
     def text(self, selector):
         return self.read(f"document.querySelector({selector!r}).textContent")
 
-    def set_stack(self, names):
+    def set_stack(self, names, message=MESSAGE):
         self.click(".guests summary")
         self.enter(".guests textarea", "\n".join(["Name", *names]))
-        self.enter("#message", MESSAGE)
+        self.enter("#message", message)
 
     def shown_points(self):
         lines = "[...document.querySelectorAll('#note .line')].map(it => it.getAttribute('d'))"
@@ -95,8 +114,9 @@ def open_tab(browser, site, downloads):
 if __name__ == "__main__":
     signal.signal(signal.SIGALRM, lambda *_: sys.exit("This took too long."))
     signal.alarm(180)
-    with chromium() as browser, tempfile.TemporaryDirectory() as folder:
-        save_the_largest_stack(open_tab(browser, os.environ["SITE"], folder), folder)
+    for save in [save_the_largest_stack, save_in_a_starred_hand]:
+        with chromium() as browser, tempfile.TemporaryDirectory() as folder:
+            save(open_tab(browser, os.environ["SITE"], folder), folder)
     with chromium() as browser, tempfile.TemporaryDirectory() as folder:
         site = shutil.copytree(os.environ["SITE"], f"{folder}/site")
         save_with_the_site_gone(open_tab(browser, site, folder), folder, site)

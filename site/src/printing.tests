@@ -1,34 +1,7 @@
-import test_tabs { BrowserTab, becomes_true, css, open_tab }
-import ./pdf_reader { marks_of }
-import ./pixels { inflate }
-import ./reading { finish, has_part, path_of, set_stack }
+import test_tabs { becomes_true, css, open_tab }
+import ./reading { saved_pages, set_stack, shown_lines }
 
 with test_tabs
-
-// What each page of the one download paints.
-fn saved_pages(tab: BrowserTab) -> List<List<Text>> {
-  expect becomes_true(60s, () => tab.downloads().size == 1)
-  file = tab.downloads()[0]
-  expect file.name == "cards.pdf" and tab.count(css("progress")) == 0
-  pdf_reader.pages_of(file.body).map(page => {
-    expect page.box == "0 0 504 360"
-    marks_of(inflate(page.stream[2..]))
-  })
-}
-
-// The lines of the card that's shown, as a page's marks have them.
-fn shown_lines(tab: BrowserTab) -> Text {
-  finish(tab)
-  var paths = List<Text>()
-  for place in 0..tab.count(css("#note .letter")) {
-    if has_part(tab, place, "join") { paths.push(path_of(tab, place, "join")) }
-    paths.push(path_of(tab, place))
-  }
-
-  (color, width) =
-    (tab.attribute(css("#note > g"), "color"), tab.attribute(css("#note > g"), "stroke-width"))
-  "stroke {color else ""} {width else ""} {paths.filter(path => not path.is_empty()).join(" ")}"
-}
 
 test "the PDF has each card as it's shown, whatever is changed while it's being made" {
   set_time_limit(120s)

@@ -1,5 +1,7 @@
 // These write samples and read the card back, for the page tests.
 import test_tabs { BrowserTab, becomes_true, css }
+import ./pdf_reader { marks_of }
+import ./pixels { inflate }
 
 fn letter_at(place: Int) -> Text { "#note .letter:nth-of-type({place + 1})" }
 
@@ -78,4 +80,29 @@ pub fn load(tab: BrowserTab, contents: [u8], notice: Str) {
 // The boxes of the lesson whose stars are lit.
 pub fn stars_of(tab: BrowserTab) -> List<Int> {
   [1, 2, 3].filter(box => tab.attribute("Star sample {box}", "aria-pressed") == "true")
+}
+
+// What each page of the one download paints.
+pub fn saved_pages(tab: BrowserTab) -> List<List<Text>> {
+  expect becomes_true(60s, () => tab.downloads().size == 1)
+  file = tab.downloads()[0]
+  expect file.name == "cards.pdf" and tab.count(css("progress")) == 0
+  pdf_reader.pages_of(file.body).map(page => {
+    expect page.box == "0 0 504 360"
+    marks_of(inflate(page.stream[2..]))
+  })
+}
+
+// The lines of the card that's shown, as a page's marks have them.
+pub fn shown_lines(tab: BrowserTab) -> Text {
+  finish(tab)
+  var paths = List<Text>()
+  for place in 0..tab.count(css("#note .letter")) {
+    if has_part(tab, place, "join") { paths.push(path_of(tab, place, "join")) }
+    paths.push(path_of(tab, place))
+  }
+
+  (color, width) =
+    (tab.attribute(css("#note > g"), "color"), tab.attribute(css("#note > g"), "stroke-width"))
+  "stroke {color else ""} {width else ""} {paths.filter(path => not path.is_empty()).join(" ")}"
 }

@@ -1,7 +1,10 @@
+import json
 import test_tabs { css, open_tab, becomes_true }
 import ./crossing { Trail }
 import ./curve { Vector }
 import ./edith { ediths_hand }
+import ./fixtures { slash, starring }
+import ./hand { Hand }
 import ./ink { to_vector }
 import ./manner { Manner }
 import ./note { compose }
@@ -107,15 +110,29 @@ fn difference(a: u32, b: u32) -> Int {
   [0, 8, 16, 24].map(at => (Int((a >> at) & 0xff) - Int((b >> at) & 0xff)).abs()).max() else 0
 }
 
+// This is Edith's, but with a starred slash for an e.
+fn starred_hand() -> Hand {
+  var hand = ediths_hand
+  _ = hand.add("e", slash(60))
+  starring(hand, "e", 2)
+}
+
 test "the PNG has ink along every letter and join, and bare paper everywhere else" {
   set_time_limit(120s)
-  (label, paper, ink): (Str, u32, u32) = each(
-    ("Gold on midnight", 0x161d38ff, 0xefcf85ff),
-    ("Ink only, for a card of your own", 0x00000000, 0x17171cff),
+  (label, paper, ink, is_own): (Str, u32, u32, Bool) = each(
+    ("Gold on midnight", 0x161d38ff, 0xefcf85ff, false),
+    ("Ink only, for a card of your own", 0x00000000, 0x17171cff, false),
+    ("Gold on midnight", 0x161d38ff, 0xefcf85ff, true),
   )
 
   message = "Dear unit,\nhello."
   tab = open_tab("/")
+  hand = if is_own { starred_hand() } else { ediths_hand }
+  if is_own {
+    tab.store(:unsent, "hand", json.encode(hand))
+    tab.click("My own")
+  }
+
   tab.type("Your message", message)
   tab.click(label)
   tab.click("Show the joins")
@@ -123,7 +140,7 @@ test "the PNG has ink along every letter and join, and bare paper everywhere els
   expect becomes_true(10s, () => tab.downloads().size == 1)
   image = decode_png(tab.downloads()[0].body)
 
-  note = compose(ediths_hand, symbols.split(message), Manner.at(62), 1) else panic("it has no note")
+  note = compose(hand, symbols.split(message), Manner.at(62), 1) else panic("it has no note")
   expect note.letters.any(it => it.link is :joined(_))
     and note.letters.any(it => it.link is :blocked(_))
   trails = note.letters.flat_map(letter => letter.trails())

@@ -5,7 +5,9 @@ import sha256
 import test_tabs { BrowserTab, css, open_tab }
 import ./fixtures { hand_of, sheet_of, starring }
 import ./hand { Hand, Sample, Spot }
-import ./reading { draw, has_part, ink_of, load, points_of, set_stack, stars_of }
+import ./reading {
+  draw, has_part, ink_of, load, points_of, saved_pages, set_stack, shown_lines, stars_of,
+}
 
 with test_tabs
 
@@ -141,6 +143,34 @@ test "in Edith's hand, a star only counts for a character that she borrows" {
   tab.type("Your message", "banana")
   tab.type("How human", "62")
   expect ink_of(tab) == before
+}
+
+test "each card of a stack has the starred a, and is saved as shown, though the star moves" {
+  set_time_limit(120s)
+  tab = open_own_hand()
+  set_stack(tab, `ban {name}`, ["Name", "ana", "nab"])
+  press_star(tab, "a", 2)
+  expect boxes_used(tab) is [_, 2, _, 0, 2, _, 2]
+  first = shown_lines(tab)
+  tab.click("Next")
+  expect boxes_used(tab) is [_, 2, _, 0, _, 2, _]
+  second = shown_lines(tab)
+
+  tab.click("Save all the cards")
+  press_star(tab, "a", 3)
+  expect tab.is_visible("Saving card 1 of 2")
+  pages = saved_pages(tab)
+  expect pages.map(marks => marks[1]) == [first, second] and pages.all(marks => marks.size == 3)
+  expect boxes_used(tab) is [_, 3, _, 0, _, 3, _]
+}
+
+test "the SVG of a note in your own hand has the lines that are shown" {
+  tab = open_own_hand()
+  press_star(tab, "a", 3)
+  tab.click("Save as SVG")
+  lines = shown_lines(tab).words().list()[3..].join(" ")
+  expect boxes_used(tab) is [_, 3, _, 3, _, 3]
+    and tab.downloads()[0].text().contains("d=\"{lines}\"")
 }
 
 test "a backup's sample keeps its star, unless its character has one or has no room" {
