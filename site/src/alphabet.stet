@@ -61,14 +61,14 @@ view Tiles(group: Group) {
       <Tile
         symbol={symbol}
         samples={copybook.own.samples(symbol)}
-        starred={copybook.own.sheet(symbol).starred()}
+        starred={copybook.own.starred_choice(symbol)}
         on.open={copybook.open(@members, i)}
       />
     }
   </div>
 }
 
-view Tile(symbol: Str, samples: [Sample], starred: Sample?, on.open) {
+view Tile(symbol: Str, samples: [Sample], starred: Size?, on.open) {
   live mention = if starred is none { "" } else { ", with a star" }
 
   <button
@@ -77,7 +77,7 @@ view Tile(symbol: Str, samples: [Sample], starred: Sample?, on.open) {
     aria-label="{symbol}: {samples.size.with_noun("sample", "samples")}{@mention}"
     on.click={on.open()}
   >
-    if (starred else samples.first()) is some(sample) {
+    if samples.get(starred else 0) is some(sample) {
       strokes = Shape.of(sample).strokes
       box = Bounds.of(strokes)
       <svg viewBox="{(box.left + box.right) / 2.0 - 140.0} -225 280 335" aria-hidden="true">
