@@ -60,7 +60,11 @@ pub Sheet is Json
 
 pub fn Sheet.new() -> Sheet { Sheet { boxes: List.filled(boxes_per_sheet, Sample {}) } }
 
-pub fn Sheet.starred(self) -> Sample? { @boxes[try @star] }
+pub fn Sheet.starred(self) -> Sample? {
+  claim if @star is some(box) { result == @boxes[box] } else { result is none }
+
+  @boxes[try @star]
+}
 
 pub fn Sheet.add_stroke(edit self, box: BoxIndex, stroke: Stroke) {
   claim @star == old @star
@@ -112,6 +116,12 @@ pub fn Hand.samples(self, symbol: Str) -> List<Sample> {
 
 // The starred sample's place among a character's samples, which leave out the empty boxes.
 pub fn Hand.starred_choice(self, symbol: Str) -> Size? {
+  claim match @sheet(symbol).star {
+    some(box) =>
+      result is some(choice) and @samples(symbol).get(choice) == @sheet(symbol).boxes[box]
+    none => result is none
+  }
+
   @samples(symbol).find(try @sheet(symbol).starred())
 }
 
@@ -129,6 +139,7 @@ pub fn Hand.add(edit self, symbol: Str, sample: Sample, best: Sample? = none) ->
 
   claim only_fills((old self).sheet(symbol), @sheet(symbol), [sample])
   claim @sheet(symbol).has_all_that_fit([sample])
+  claim carries_star((old self).sheet(symbol), @sheet(symbol), best)
 
   var sheet = @sheet(symbol)
   if sheet.boxes.has(sample) { return false }
@@ -147,6 +158,15 @@ spec fn only_fills(before: Sheet, after: Sheet, offered: [Sample]) -> Bool {
   }
 }
 
+// A star stays where it was. If there was none, it's on the best sample if that was added.
+spec fn carries_star(before: Sheet, after: Sheet, best: Sample?) -> Bool {
+  if before.star is not none { return after.star == before.star }
+  every box in 0..boxes_per_sheet {
+    is_added = not before.boxes[box].is_written() and after.boxes[box].is_written()
+    (after.star == box) == (is_added and best == after.boxes[box])
+  }
+}
+
 spec fn Sheet.has_all_that_fit(self, samples: [Sample]) -> Bool {
   samples.all(sample => @boxes.has(sample)) or @boxes.all(box => box.is_written())
 }
@@ -156,6 +176,11 @@ pub fn Hand.absorb(edit self, other: Hand) -> Int {
   // No sample of yours is lost or changed, and none goes to the wrong character.
   claim every symbol: Text {
     only_fills((old self).sheet(symbol), @sheet(symbol), other.sheet(symbol).boxes)
+  }
+
+  // No star of yours moves, and a sample that's added keeps its own if you have none.
+  claim every symbol: Text {
+    carries_star((old self).sheet(symbol), @sheet(symbol), other.sheet(symbol).starred())
   }
 
   // Nothing is kept that isn't of one visible character.
@@ -175,6 +200,14 @@ pub fn Hand.absorb(edit self, other: Hand) -> Int {
       if is_writable(done) { @sheet(done).has_all_that_fit(other.samples(done)) }
     }
 
+    invariant every key: Text {
+      carries_star((old self).sheet(key), @sheet(key), other.sheet(key).starred())
+    }
+
+    invariant every key: Text {
+      keys[..at].has(key) or @sheets.get(key) == (old @sheets).get(key)
+    }
+
     if is_writable(symbol) {
       added += @add_all(symbol, other.samples(symbol), other.sheet(symbol).starred())
     }
@@ -191,6 +224,7 @@ fn Hand.add_all(edit self, symbol: Str, samples: [Sample], best: Sample?) -> Int
 
   claim only_fills((old self).sheet(symbol), @sheet(symbol), samples)
   claim @sheet(symbol).has_all_that_fit(samples)
+  claim carries_star((old self).sheet(symbol), @sheet(symbol), best)
 
   var added = 0
   for sample in samples {

@@ -7,7 +7,7 @@ import ./join { Link, cuts_neither }
 import ./layout { Layout }
 import ./manner { Manner }
 import ./paths { nib_width }
-import ./script { Pick, is_from, lacks, may_follow }
+import ./script { Pick, heeds_star, is_from, lacks, may_follow }
 import ./shape { Shape }
 import ./traffic { Traffic, misses }
 
@@ -58,6 +58,14 @@ pub fn compose(hand: Hand, typed: [Text], manner: Manner, seed: Int) -> Note? {
   claim if result is some(note) {
     every i in 1..note.letters.size {
       may_follow(hand, note.letters[i - 1].pick, note.letters[i].pick)
+    }
+  }
+
+  // A starred sample is always used, unless the letter just before has used it.
+  claim if result is some(note) {
+    every i in 0..note.letters.size {
+      heeds_star(hand, note.letters[i].pick)
+        or (i > 0 and typed[i - 1] == typed[i] and heeds_star(hand, note.letters[i - 1].pick))
     }
   }
 

@@ -48,6 +48,14 @@ pub fn pick_samples(hand: Hand, typed: [Text], variety: F64, seed: Int) -> List<
       and (every i in 1..picks.size { may_follow(hand, picks[i - 1], picks[i]) })
   }
 
+  // A star only gives way where it would be used twice running.
+  claim if result is some(picks) {
+    every i in 0..picks.size {
+      heeds_star(hand, picks[i])
+        or (i > 0 and typed[i - 1] == typed[i] and heeds_star(hand, picks[i - 1]))
+    }
+  }
+
   var picks = List<Pick>()
   var rng = random.new(seed)
   for symbol in typed {
@@ -63,9 +71,15 @@ pub fn pick_samples(hand: Hand, typed: [Text], variety: F64, seed: Int) -> List<
 
 fn pick_after(previous: read Pick?, hand: Hand, symbol: Str, wish: Size) -> Pick {
   proved require not lacks(hand, symbol)
-  proved require if previous is some(before) { is_from(hand, before) }
+  proved require if previous is some(before) {
+    is_from(hand, before) and leads_to_star(hand, before)
+  }
+
   claim result.symbol == symbol and is_from(hand, result)
   claim if previous is some(before) { may_follow(hand, before, result) }
+  claim heeds_star(hand, result)
+    or (previous is some(before) and before.symbol == symbol and heeds_star(hand, before))
+  claim leads_to_star(hand, result)
 
   if not needs_ink(symbol) { return Pick { symbol } }
   samples = hand.samples(symbol)
@@ -100,5 +114,18 @@ pub spec fn may_follow(hand: Hand, first: Pick, second: Pick) -> Bool {
   if is_doubled and samples.size >= 2 {
     first.choice != second.choice
       and (not first.sample.is_like(second.sample) or samples.all(it => first.sample.is_like(it)))
+  }
+}
+
+// If a visible character has a star, this is the sample in that box.
+pub spec fn heeds_star(hand: Hand, pick: Pick) -> Bool {
+  sheet = hand.sheet(pick.symbol)
+  if needs_ink(pick.symbol) and sheet.star is some(box) { pick.sample == sheet.boxes[box] }
+}
+
+// Where a star has given way, nothing stops it from coming next.
+spec fn leads_to_star(hand: Hand, pick: Pick) -> Bool {
+  if not heeds_star(hand, pick) and hand.sheet(pick.symbol).starred() is some(best) {
+    not pick.sample.is_like(best) or hand.samples(pick.symbol).all(it => pick.sample.is_like(it))
   }
 }
