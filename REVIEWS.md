@@ -57,3 +57,66 @@ These are named gaps, or look deliberate. I tried each, and each could hurt a us
   units made "ll" two identical lines. An i whose dot was 11 units over its stem lost its dot.
 - **The second letter of a doubled pair isn't the starred one.** SPEC.md asks for that, but the
   ticket for stars names no exception.
+
+## 2027-01-09, a second review, at 4d5a8a6
+
+I looked where the review above didn't: at timing, doing things twice, crashes and the stack's
+rules. I drove the built site in Chromium, with no real phone or stylus. The code hasn't changed
+since that review, so its bugs still stand. Apart from what's below, these came out right:
+
+- 570 cards from random lists and messages had the text or the slip that a model of my own gave.
+  Through 12 rewrites, with shuffled lines and reloads, only the rewritten card's ink changed.
+- 900 random strokes, Clears, stars, Undos and turns of the sheet, against a model.
+- Editing, turning cards and turning the dial while the pen writes. Dragging out of a box or the
+  dial, Escape during a stroke, and typing an accent with an input method.
+- A killed browser kept the newest sample and star. A tab left open from the build before stars
+  couldn't erase a star, and warned that it hadn't saved. Blocked storage was warned of.
+- Chromium's own reader opened the PDF, and pressing "Save all the cards" twice gave one file.
+
+### Bugs
+
+1. **Double-clicking to open a lesson saves a dot, which can then be written in place of a letter.**
+   - Input: a 1280 × 900 window, Edith's hand, the dial at 62, and the message "Café for two?".
+     Double-click the middle of "Write 1 character", with 150 ms between the clicks. Write an é in
+     the first box, press Done, and press "Write it again" a few times.
+   - Right answer: the lesson opens with three empty boxes, and every card has the é that was
+     written. SPEC.md says that the note has exactly the typed characters, and that a missing sample
+     is requested. The second click of a double-click is already ignored if it lands on Clear.
+   - What it did: the second click was saved as a sample of é, a single dot in the third box, where
+     it looks like the mark for the pen's entry and exit. In 3 of 10 sittings the card read
+     "Caf· for two?". With "banana" in an empty hand of my own, closing the lesson without writing
+     anything left b no longer asked for.
+   - Likewise: with the page scrolled to its foot, double-clicking any tile from e to v left a dot.
+     From e to p it was added to a sample that was already written, even a starred one. Undo is gone
+     once the lesson moves on, and then only clearing the whole sample removes the dot. A double tap
+     on a tile did the same on a 390 × 844 touch screen.
+2. **On a slow device, a stroke that quickly follows another loses its shape.** I saw this only with
+   Chromium's processor slowed down, by `Emulation.setCPUThrottlingRate`.
+   - Input: a rate of 6, "My own" hand with Edith's characters and about three samples of each
+     (150 KB), and a message of 400 characters with p's in it. Open p, and write a stem in an empty
+     box. 100 ms after lifting, draw its bowl in 250 ms: half an oval, 80 units wide, from the waist
+     line to the baseline. Send its 30 moves on time, without waiting for Chromium's replies.
+   - Right answer: the sample has the bowl that was drawn, as it does with the message "hello" at
+     the same rate. The browser gave the page every one of the moves.
+   - What it did: in 4 tries of 4, the first p's bowl was saved as a straight line of two spots, on
+     top of the stem, so the p was a bare stick. The next p's bowl was 33 to 69 units wide. With 146
+     characters the bowl was lost in 1 try of 3. At a rate of 4 it was at worst half its width, and
+     at full speed it was whole.
+
+### For the owner to decide
+
+These are named gaps, or look deliberate. I tried each, and each could hurt a user.
+
+- **A palm's mark becomes a letter.** README.md says that a palm that lifts before the stylus's
+  first stroke leaves a mark. In an empty box that mark is a whole sample, so "ooo" was written as
+  o, dot, o. Opening the lesson with the stylus doesn't prevent it.
+- **Adding a backup can leave out just the starred sample.** With one g of your own and no star, add
+  a backup that has three, with the third starred. The two passable ones are added, and the lovely
+  one isn't. The notice says "Left out 1 sample", and not that it had the star.
+- **Two tabs share one message and one guest list.** Emptying the list and typing a birthday note in
+  a second tab replaced the first tab's thank-you and its list. Ctrl+Z in the first tab's message
+  didn't bring it back.
+- **The guest list isn't kept as safely as the hand.** A list entered 3 s before the browser was
+  killed was gone, though a sample written after it was kept. A stored draft that's cut short opens
+  as Edith's first message, with no warning.
+- **"Write it again" can't be taken back,** so one stray press loses a card that you liked.
