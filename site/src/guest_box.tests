@@ -1,9 +1,11 @@
+import codec
+import sha256
 import test_tabs { BrowserTab, css, open_tab, wait }
 import ./edith { ediths_hand }
 import ./manner { Manner }
 import ./note { compose }
 import ./paths { line_path }
-import ./reading { ink_of, place_of, set_list, set_stack, written, written_so_far }
+import ./reading { ink_of, place_of, set_list, set_stack, shown_lines, written, written_so_far }
 import ./symbols
 
 with test_tabs
@@ -63,6 +65,27 @@ test "each card has its own ink, and keeps it whatever happens to the others" {
   tab.reload()
   tab.click("Next")
   expect place_of(tab) == ["Card 2 of 3", "Ben"] and ink_of(tab) == second[2]
+}
+
+// People's cards depend on these fingerprints, which are from a build that gave quotes no meaning.
+test "quotes that enclose no line break are written, and those cards keep their ink" {
+  set_time_limit(120s)
+  tab = open_tab("/")
+  lines = [`Name|Gift`, `"Bunny" Jones|12" pan`, `Ann|"pot"`, `Ben|"jam`, `Tom|tea`]
+  set_stack(tab, `{name}: {gift}`, [lines.join("\n").replace("|", each("\t", " | "))])
+  var cards = List<(Text, Text)>()
+  for card in 0..4 {
+    if card > 0 { tab.click("Next") }
+    cards.push((written(tab), codec.hex(sha256.sha256(shown_lines(tab))[..6])))
+  }
+
+  expect tab.is_disabled("Next")
+  expect cards == [
+    (`"Bunny" Jones: 12" pan`, "d92e6aa71731"),
+    (`Ann: "pot"`, "f34712d8ead8"),
+    (`Ben: "jam`, "5b8d74c36190"),
+    (`Tom: tea`, "da9d217a3337"),
+  ]
 }
 
 test "with no cards, braces are ordinary and a note has the ink that it always had" {

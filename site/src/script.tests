@@ -23,6 +23,25 @@ test "a message with nothing unseen in it is taken exactly as it's typed" (seed:
   expect characters(hand_of("abc"), message).join("") == message
 }
 
+// A sample is kept under its character's spelling, so these have to stay the same.
+test "flags, joined emoji and joined letters are each one character, spelled as they're typed" {
+  typed: List<Text> = [
+    "🇫🇷",
+    "🏴\u{e0067}\u{e0062}\u{e0073}\u{e0063}\u{e0074}\u{e007f}",
+    "🏴\u{e0067}\u{e0062}\u{e0077}\u{e006c}\u{e0073}\u{e007f}",
+    "👩🏽\u{200d}👧\u{200d}👦",
+    "🏳\u{fe0f}\u{200d}🌈",
+    "1\u{fe0f}\u{20e3}",
+    "क्\u{200d}ष",
+    "র\u{200d}\u{09cd}য",
+  ]
+  expect missing(Hand(), characters(Hand(), typed.join(""))) == typed
+}
+
+test "letters and emoji that an unseen character keeps apart stay apart" {
+  expect characters(Hand(), "क्\u{200c}ष 🇫\u{200b}🇷") == ["क्", "ष", " ", "🇫", "🇷"]
+}
+
 test "with no variety, only a doubled letter leaves the first sample" {
   expect choices(hand_of("aaabb"), "abba aaa", 0.0) == [0, 0, 1, 0, 0, 0, 1, 0]
 }
