@@ -1,4 +1,7 @@
-import test_tabs { BrowserTab, css, open_tab, wait }
+import json
+import test_tabs { BrowserTab, css, open_blank_tab, open_tab, wait }
+import ./fixtures { hand_of, starring }
+import ./reading { draw, pad }
 
 with test_tabs
 
@@ -26,4 +29,139 @@ test "a double-click opens a lesson with empty boxes, and the character is still
   expect strokes_of(tab) == [0, 0, 0]
   tab.click("Close")
   expect tab.texts(css(".wanted li")) == ["é"]
+}
+
+const letters = "abcdefghijklmnopqrstuvwxyz"
+
+// Each small letter has three samples, and the first is starred.
+fn open_full_hand(width: Int, height: Int) -> BrowserTab {
+  var hand = hand_of(letters.repeat(3))
+  for letter in letters.chars { hand = starring(hand, "{letter}", 0) }
+  tab = open_blank_tab()
+  if width < 600 { tab.add_touch_screen() }
+  tab.resize(width, height)
+  tab.set_reduced_motion(true)
+  tab.visit("/")
+  tab.store(:unsent, "hand", json.encode(hand))
+  tab
+}
+
+fn tile(symbol: Str) -> Text { css(".tile[aria-label^=\"{symbol}:\"]") }
+
+test "double-clicking a tile at the foot of the page changes no sample or star" {
+  set_time_limit(120s)
+  tab = open_full_hand(1280, 900)
+  before = tab.stored(:unsent, "hand")
+  for symbol in ["e", "m", "v"] {
+    tab.scroll_by(css(".alphabet"), 0.0, 5000.0)
+    tab.click(tile(symbol))
+    click_again(tab, 150ms)
+    expect tab.texts(css("dialog h2 b")) == [symbol] and tab.stored(:unsent, "hand") == before
+    tab.press("escape")
+    wait(1s)
+  }
+}
+
+type Pointer = mouse | finger
+
+// A place in the window, in pixels.
+data Place { x: F64, y: F64 }
+
+// Holds a pointer down on whatever is at a place, and slides it to the right before lifting it.
+fn press(tab: BrowserTab, pointer: Pointer, at: Place, hold: Duration = 0ms, slide: F64 = 0.0) {
+  frame = css(if tab.count(css("dialog")) > 0 { "dialog" } else { ".alphabet" })
+  corner = tab.bounding_box(frame)
+  (x, y) = (at.x - corner.x, at.y - corner.y)
+  match pointer {
+    :mouse => {
+      tab.point_at(frame, x, y)
+      tab.pointer_down()
+      wait(hold)
+      tab.point_at(frame, x + slide, y)
+      tab.pointer_up()
+    }
+    :finger => {
+      tab.finger_down(frame, x, y)
+      wait(hold)
+      tab.finger_move(frame, x + slide, y)
+      tab.finger_up()
+    }
+  }
+}
+
+// Scrolls a phone's page until a tile is where the middle of a part of its lesson will be. Gives
+// that place, and the tile's letter.
+fn line_up(tab: BrowserTab, part: Str) -> (Place, Text) {
+  tab.click(tile("b"))
+  goal = tab.bounding_box(part)
+  tab.press("escape")
+  wait(1s)
+
+  (x, y) = (goal.x + goal.width / 2.0, goal.y + goal.height / 2.0)
+  tiles = tab.bounding_boxes(css(".tile"))
+  column = tiles.find_where(box => x < box.x + box.width) else panic("no tile is that far along")
+  (box, symbol) = (tiles[column], letters[column..column + 1])
+  tab.scroll_by(tile(symbol), 0.0, box.y + box.height / 2.0 - y)
+  expect tab.bounding_box(tile(symbol)).y.is_near(y - box.height / 2.0, 1.0)
+  (Place { x: x.clamp(box.x + 2.0, box.x + box.width - 2.0), y }, symbol)
+}
+
+test "a second click or tap does nothing, whatever part of the lesson it lands on" {
+  set_time_limit(120s)
+  tab = open_full_hand(390, 844)
+  pointer: Pointer = each(:mouse, :finger)
+  part = each(pad(1), pad(2), pad(3), "Clear sample 1", "Star sample 2", "Back", "Next", "Close")
+  (at, symbol) = line_up(tab, part)
+  before = tab.stored(:unsent, "hand")
+
+  // It may be a little aside, slip as it's held, and only lift once the half second is up.
+  for (gap, aside, slide) in [(80ms, 0.0, 0.0), (490ms, 6.0, 4.0)] {
+    press(tab, pointer, at)
+    wait(gap)
+    press(tab, pointer, Place { ..at, y: at.y + aside }, hold: 80ms, slide: slide)
+    expect tab.stored(:unsent, "hand") == before
+    expect tab.texts(css("dialog h2 b")) == [symbol] and tab.is_focused("Next")
+    tab.press("escape")
+    wait(1s)
+  }
+}
+
+test "a dot that's later or elsewhere counts at once, and so does a line from the same place" {
+  set_time_limit(120s)
+  tab = open_full_hand(390, 844)
+  pointer: Pointer = each(:mouse, :finger)
+  (gap, aside, slide) = each((510ms, 0.0, 0.0), (50ms, 45.0, 0.0), (50ms, 0.0, 20.0))
+  (at, _) = line_up(tab, pad(1))
+  press(tab, pointer, at)
+  wait(gap)
+  press(tab, pointer, Place { ..at, y: at.y + aside }, slide: slide)
+  expect strokes_of(tab) == [2, 1, 1]
+}
+
+test "a button works at once if it's elsewhere, or if the keyboard presses it after a double-click" {
+  set_time_limit(120s)
+  tab = open_full_hand(1280, 900)
+  tab.click(tile("b"))
+  click_again(tab, 80ms)
+  each(tab.click("Next"), tab.press_in("Next", "enter"))
+  expect tab.is_visible("3 of 26")
+}
+
+test "a dot is a sample, and two quick dots are both kept, even at one spot" {
+  set_time_limit(120s)
+  tab = open_tab("/")
+  tab.click(".: 0 samples")
+  wait(1s)
+  draw(tab, 1, [(150, 0)])
+  tab.click("Close")
+  expect tab.is_visible(".: 1 sample")
+
+  tab.click(":: 0 samples")
+  wait(1s)
+  for (box, y) in [(1, -80), (1, 0), (2, 0), (2, 0)] {
+    draw(tab, box, [(150, y)])
+    wait(150ms)
+  }
+
+  expect strokes_of(tab) == [2, 2, 0]
 }
