@@ -3,6 +3,7 @@ import icons { Icon }
 import ./backup { Backup, UnsavedWarning }
 import ./copybook
 import ./desk
+import ./double_click { Click }
 import ./hand { Hand, Sample, boxes_per_sheet }
 import ./paths { curve_path }
 import ./shape { Bounds, Shape }
@@ -62,20 +63,20 @@ view Tiles(group: Group) {
         symbol={symbol}
         samples={copybook.own.samples(symbol)}
         starred={copybook.own.starred_choice(symbol)}
-        on.open={copybook.open(@members, i)}
+        on.open={copybook.open(@members, i, value)}
       />
     }
   </div>
 }
 
-view Tile(symbol: Str, samples: [Sample], starred: Size?, on.open) {
+view Tile(symbol: Str, samples: [Sample], starred: Size?, on.open: Click?) {
   live mention = if starred is none { "" } else { ", with a star" }
 
   <button
     class="plain tile"
     class.written={not samples.is_empty()}
     aria-label="{symbol}: {samples.size.with_noun("sample", "samples")}{@mention}"
-    on.click={on.open()}
+    on.click={on.open(Click.of(event))}
   >
     if samples.get(starred else 0) is some(sample) {
       strokes = Shape.of(sample).strokes

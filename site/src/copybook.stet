@@ -2,10 +2,11 @@
 // saved as the pen lifts, so there's never anything left to confirm.
 import storage
 import extra/undo
+import ./double_click { Click }
 import ./hand { BoxIndex, Hand, Sheet, Stroke }
 
-// Some characters to write, and the one that's open.
-pub data Lesson { symbols: List<Text>, at: Int } where 0 <= at < symbols.size
+// Some characters to write, the one that's open, and the click that opened the lesson.
+pub data Lesson { symbols: List<Text>, at: Int, opened_by: Click? } where 0 <= at < symbols.size
 
 pub fn Lesson.symbol(self) -> Str { @symbols[@at] }
 pub fn Lesson.is_at_end(self) -> Bool { @at == @symbols.size - 1 }
@@ -32,9 +33,9 @@ pub var lesson: Lesson? = none
 var history = undo.History<Sheet>.new()
 pub live can_undo = @history.can_undo()
 
-pub fn open(symbols: [Text], at: Int = 0) {
+pub fn open(symbols: [Text], at: Int, opened_by: Click?) {
   if not (0 <= at < symbols.size) { return }
-  @lesson = Lesson { symbols, at }
+  @lesson = Lesson { symbols, at, opened_by }
   @history.clear()
 }
 

@@ -41,6 +41,7 @@ fn open_full_hand(width: Int, height: Int) -> BrowserTab {
   if width < 600 { tab.add_touch_screen() }
   tab.resize(width, height)
   tab.set_reduced_motion(true)
+  tab.set_frame_rate(4)
   tab.visit("/")
   tab.store(:unsent, "hand", json.encode(hand))
   tab
@@ -67,9 +68,15 @@ type Pointer = mouse | finger
 // A place in the window, in pixels.
 data Place { x: F64, y: F64 }
 
-// Holds a pointer down on whatever is at a place, and slides it to the right before lifting it.
-fn press(tab: BrowserTab, pointer: Pointer, at: Place, hold: Duration = 0ms, slide: F64 = 0.0) {
-  frame = css(if tab.count(css("dialog")) > 0 { "dialog" } else { ".alphabet" })
+// Holds a pointer down at a place within an element, and slides it to the right before lifting it.
+fn press(
+  tab: BrowserTab,
+  pointer: Pointer,
+  frame: Str,
+  at: Place,
+  hold: Duration = 0ms,
+  slide: F64 = 0.0,
+) {
   corner = tab.bounding_box(frame)
   (x, y) = (at.x - corner.x, at.y - corner.y)
   match pointer {
@@ -109,16 +116,16 @@ fn line_up(tab: BrowserTab, part: Str) -> (Place, Text) {
 test "a second click or tap does nothing, whatever part of the lesson it lands on" {
   set_time_limit(120s)
   tab = open_full_hand(390, 844)
-  pointer: Pointer = each(:mouse, :finger)
-  part = each(pad(1), pad(2), pad(3), "Clear sample 1", "Star sample 2", "Back", "Next", "Close")
-  (at, symbol) = line_up(tab, part)
   before = tab.stored(:unsent, "hand")
+  pointer: Pointer = each(:mouse, :finger)
 
   // It may be a little aside, slip as it's held, and only lift once the half second is up.
-  for (gap, aside, slide) in [(80ms, 0.0, 0.0), (490ms, 6.0, 4.0)] {
-    press(tab, pointer, at)
+  (gap, aside, slide) = each((80ms, 0.0, 0.0), (490ms, 6.0, 4.0))
+  for part in [pad(1), pad(2), pad(3), "Clear sample 1", "Star sample 2", "Back", "Next", "Close"] {
+    (at, symbol) = line_up(tab, part)
+    press(tab, pointer, tile(symbol), at)
     wait(gap)
-    press(tab, pointer, Place { ..at, y: at.y + aside }, hold: 80ms, slide: slide)
+    press(tab, pointer, css("dialog"), Place { ..at, y: at.y + aside }, hold: 80ms, slide: slide)
     expect tab.stored(:unsent, "hand") == before
     expect tab.texts(css("dialog h2 b")) == [symbol] and tab.is_focused("Next")
     tab.press("escape")
@@ -130,12 +137,15 @@ test "a dot that's later or elsewhere counts at once, and so does a line from th
   set_time_limit(120s)
   tab = open_full_hand(390, 844)
   pointer: Pointer = each(:mouse, :finger)
-  (gap, aside, slide) = each((510ms, 0.0, 0.0), (50ms, 45.0, 0.0), (50ms, 0.0, 20.0))
-  (at, _) = line_up(tab, pad(1))
-  press(tab, pointer, at)
-  wait(gap)
-  press(tab, pointer, Place { ..at, y: at.y + aside }, slide: slide)
-  expect strokes_of(tab) == [2, 1, 1]
+  for i, (gap, aside, slide) in [(510ms, 0.0, 0.0), (50ms, 45.0, 0.0), (50ms, 0.0, 20.0)] {
+    (at, symbol) = line_up(tab, pad(1))
+    press(tab, pointer, tile(symbol), at)
+    wait(gap)
+    press(tab, pointer, css("dialog"), Place { ..at, y: at.y + aside }, slide: slide)
+    expect strokes_of(tab) == [2 + i, 1, 1]
+    tab.press("escape")
+    wait(1s)
+  }
 }
 
 test "a button works at once if it's elsewhere, or if the keyboard presses it after a double-click" {

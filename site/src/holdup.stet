@@ -1,6 +1,7 @@
 // When there's no note, a slip on the card says why, and what to do about it.
 import ./copybook
 import ./desk
+import ./double_click { Click }
 
 pub view Holdup() {
   <div class="holdup" role="status">
@@ -25,7 +26,7 @@ pub view Holdup() {
         <ul class="characters wanted">
           for symbol in symbols { <li>{symbol}</li> }
         </ul>
-        <button class="primary" on.click={copybook.open(symbols)}>
+        <button class="primary" on.click={copybook.open(symbols, 0, Click.of(event))}>
           "Write {symbols.size.with_noun("character", "characters")}"
         </button>
       </Slip>

@@ -1,4 +1,5 @@
 // A pad is one box with guidelines, in which to write a sample.
+import ./double_click { Click, is_second_click }
 import ./hand {
   BoxIndex, Sample, Spot, Stroke, ascender_line, box_bottom, box_top, box_width, descender_line,
   waist_line,
@@ -7,10 +8,17 @@ import ./paths { curve_path }
 import ./shape { Shape, smoothed }
 import ./tracing { Pointers, Tool, spot_at }
 
-pub view Pad(sample: Sample, box: BoxIndex, edit pointers: Pointers, on.stroke: Stroke) {
+pub view Pad(
+  sample: Sample,
+  box: BoxIndex,
+  opened_by: Click?,
+  edit pointers: Pointers,
+  on.stroke: Stroke,
+) {
   fn press(event: PointerEvent) {
     if event.button == 0 {
-      @pointers.press(event.id, tool_of(event), box, spot_under(event))
+      is_second = is_second_click(event, opened_by)
+      @pointers.press(event.id, tool_of(event), box, spot_under(event), is_second_click: is_second)
     }
   }
 
@@ -30,7 +38,7 @@ pub view Pad(sample: Sample, box: BoxIndex, edit pointers: Pointers, on.stroke: 
   >
     <Guidelines/>
     <Followed letter={Shape.of(sample)}/>
-    if @pointers.tracing is some(held) and held.box == box {
+    if @pointers.tracing is some(held) and held.box == box and not held.is_second_click {
       <path class="line wet" d={curve_path([smoothed(held.spots)])}/>
     }
   </svg>
