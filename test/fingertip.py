@@ -1,0 +1,99 @@
+#!/usr/bin/env python3
+"""A touch whose middle is inside a box writes there and presses nothing, however broad it is.
+
+Chromium gives a broad touch to whatever looks clickable nearby. A page test's finger is only a
+point, so this uses the built site.
+"""
+import math
+import os
+import signal
+import sys
+import time
+
+from driving import Tab, chromium, serve
+
+CLEAR, STAR = '[aria-label="Clear sample {}"]', '[aria-label="Star sample {}"]'
+
+
+def dot_the_third_box(tab):
+    tab.open_lesson(390, 844)
+    for radius in [12, 20]:
+        for spots in [(150, -245)], [(150, -240)], [(250, -240)], [(150, -245), (190, -205)]:
+            tab.expect_written(3, spots, radius)
+
+
+def dot_the_foot_of_a_box(tab):
+    for width, height, y in [(390, 844, 125), (844, 390, 125), (820, 1180, 133)]:
+        tab.open_lesson(width, height)
+        for radius in [12, 20]:
+            tab.expect_written(1, [(150, y)], radius)
+        tab.touch([tab.find(CLEAR.format(1))], 20)
+        assert tab.sheet() == ([0, 1, 1], None)
+
+
+class TouchTab(Tab):
+    def open_lesson(self, width, height):
+        """Leaves a stroke in each box of a new sheet, and a star on the first."""
+        if self.read("document.querySelector('dialog') != null"):
+            self.click('dialog [aria-label="Close"]')
+        self.send("Emulation.setDeviceMetricsOverride", width=width, height=height,
+                  deviceScaleFactor=1, mobile=True)
+        self.click(".tile:not(.written)")
+
+        # Any sooner, and a touch might be the second of a double tap.
+        time.sleep(0.6)
+        for box in [1, 2, 3]:
+            self.press(f'[aria-label="Sample {box}"]', "mouse", slide=30)
+        self.click(STAR.format(1))
+        self.read("document.querySelector('.sheet').scrollTop = 0")
+        assert self.sheet() == ([1, 1, 1], 1)
+
+    def frame(self, selector):
+        return self.read(f"document.querySelector({selector!r}).getBoundingClientRect().toJSON()")
+
+    def touch(self, places, radius):
+        for i, (x, y) in enumerate(places):
+            self.send("Input.dispatchTouchEvent", type="touchMove" if i else "touchStart",
+                      touchPoints=[{"x": x, "y": y, "radiusX": radius, "radiusY": radius}])
+        self.send("Input.dispatchTouchEvent", type="touchEnd", touchPoints=[])
+
+    def touch_box(self, box, spots, radius):
+        """The spots are in the box's own units."""
+        frame = self.frame(f'[aria-label="Sample {box}"]')
+        scale = frame["width"] / 360
+        self.touch([(frame["x"] + x * scale, frame["y"] + (y + 260) * scale) for x, y in spots],
+                   radius)
+
+    def ink(self):
+        """Gives each box's strokes, as path data, and the box that has the star."""
+        paths, star = self.read("""[
+            [...document.querySelectorAll('.dry')].map(it => it.getAttribute('d')),
+            [...document.querySelectorAll('.box .star')].findIndex(it => it.ariaPressed == 'true'),
+        ]""")
+        return [[stroke.split() for stroke in path.split("M")[1:]] for path in paths], star + 1 or None
+
+    def sheet(self):
+        """Gives how many strokes each box has, and the box that has the star."""
+        boxes, star = self.ink()
+        return [len(strokes) for strokes in boxes], star
+
+    def expect_written(self, box, spots, radius):
+        before = self.ink()
+        self.touch_box(box, spots, radius)
+        boxes, star = self.ink()
+        what = f"touching box {box} at {spots} with a radius of {radius} left {self.sheet()}"
+        assert boxes[box - 1], what
+        stroke = boxes[box - 1].pop()
+        assert (boxes, star) == before, what
+        for point, spot in [(stroke[0], spots[0]), (stroke[-1], spots[-1])]:
+            assert math.dist(map(int, point.split(",")), spot) <= 2, f"{what}, and drew {stroke}"
+
+
+if __name__ == "__main__":
+    signal.signal(signal.SIGALRM, lambda *_: sys.exit("This took too long."))
+    signal.alarm(240)
+    with chromium() as browser:
+        tab = TouchTab(browser, serve(os.environ["SITE"]))
+        tab.send("Emulation.setTouchEmulationEnabled", enabled=True)
+        dot_the_third_box(tab)
+        dot_the_foot_of_a_box(tab)
