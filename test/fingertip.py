@@ -31,6 +31,37 @@ def dot_the_foot_of_a_box(tab):
         assert tab.sheet() == ([0, 1, 1], None)
 
 
+def go_round_the_boxes(tab):
+    for width, height, radius in [(390, 844, 20), (320, 568, 12), (568, 300, 60), (844, 390, 20)]:
+        tab.open_lesson(width, height)
+        for box in [1, 3]:
+            for spot in around_a_box(inset=4):
+                tab.expect_written(box, [spot], radius)
+
+        # These may press a button, but never write.
+        for spot in around_a_box(inset=-6):
+            before, _ = tab.sheet()
+            tab.touch_box(1, [spot], radius)
+            after, _ = tab.sheet()
+            assert all(new <= old for new, old in zip(after, before)), f"{spot} left {after}"
+
+
+def around_a_box(inset):
+    across = [(x, y) for x in [30, 150, 260, 330] for y in [-260 + inset, 140 - inset]]
+    return across + [(x, y) for x in [inset, 360 - inset] for y in [-230, 110]]
+
+
+def tap_all_over_the_buttons(tab):
+    tab.open_lesson(390, 844)
+    for button, result in [(CLEAR, ([0, 1, 1], None)), (STAR, ([1, 1, 1], None))]:
+        frame = tab.frame(button.format(1))
+        for x in [frame["left"] + 5, frame["right"] - 5]:
+            for y in [frame["top"] + 5, frame["bottom"] - 5]:
+                tab.touch([(x, y)], 20)
+                assert tab.sheet() == result, f"tapping {button} at {x, y} left {tab.sheet()}"
+                tab.click("dialog .undo")
+
+
 class TouchTab(Tab):
     def open_lesson(self, width, height):
         """Leaves a stroke in each box of a new sheet, and a star on the first."""
@@ -70,7 +101,8 @@ class TouchTab(Tab):
             [...document.querySelectorAll('.dry')].map(it => it.getAttribute('d')),
             [...document.querySelectorAll('.box .star')].findIndex(it => it.ariaPressed == 'true'),
         ]""")
-        return [[stroke.split() for stroke in path.split("M")[1:]] for path in paths], star + 1 or None
+        boxes = [[stroke.split() for stroke in path.split("M")[1:]] for path in paths]
+        return boxes, star + 1 or None
 
     def sheet(self):
         """Gives how many strokes each box has, and the box that has the star."""
@@ -81,7 +113,8 @@ class TouchTab(Tab):
         before = self.ink()
         self.touch_box(box, spots, radius)
         boxes, star = self.ink()
-        what = f"touching box {box} at {spots} with a radius of {radius} left {self.sheet()}"
+        counts = [len(strokes) for strokes in boxes]
+        what = f"touching box {box} at {spots} with a radius of {radius} left {counts, star}"
         assert boxes[box - 1], what
         stroke = boxes[box - 1].pop()
         assert (boxes, star) == before, what
@@ -97,3 +130,5 @@ if __name__ == "__main__":
         tab.send("Emulation.setTouchEmulationEnabled", enabled=True)
         dot_the_third_box(tab)
         dot_the_foot_of_a_box(tab)
+        go_round_the_boxes(tab)
+        tap_all_over_the_buttons(tab)

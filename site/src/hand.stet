@@ -69,11 +69,17 @@ pub fn Sheet.starred(self) -> Sample? {
 pub fn Sheet.add_stroke(edit self, box: BoxIndex, stroke: Stroke) {
   claim @star == old @star
 
+  // That box gains just that stroke, and no other box changes.
+  claim @boxes[box].strokes == (old @boxes)[box].strokes + [stroke]
+  claim every other in 0..boxes_per_sheet { other == box or @boxes[other] == (old @boxes)[other] }
+
   @boxes[box].strokes.push(stroke)
 }
 
 pub fn Sheet.clear(edit self, box: BoxIndex) {
   claim @star == if old @star == box { none } else { old @star }
+  claim @boxes[box].strokes.is_empty()
+  claim every other in 0..boxes_per_sheet { other == box or @boxes[other] == (old @boxes)[other] }
 
   if @star == box { @star = none }
   @boxes[box] = Sample {}
