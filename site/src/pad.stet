@@ -1,4 +1,5 @@
 // A pad is one box with guidelines, in which to write a sample.
+import browser
 import ./double_click { Click, is_second_click }
 import ./hand {
   BoxIndex, Sample, Spot, Stroke, ascender_line, box_bottom, box_top, box_width, descender_line,
@@ -16,7 +17,7 @@ pub view Pad(
   on.stroke: Stroke,
 ) {
   fn press(event: PointerEvent) {
-    if event.button == 0 {
+    if event.button == 0 and is_inside(event) {
       is_second = is_second_click(event, opened_by)
       @pointers.press(event.id, tool_of(event), box, spot_under(event), is_second_click: is_second)
     }
@@ -35,6 +36,9 @@ pub view Pad(
     on.pointermove={@pointers.drag(event.id, spot_under(event))}
     on.pointerup={lift(event)}
     on.pointercancel={if @pointers.tracing?.pointer == event.id { @pointers.drop_stroke() }}
+    // A browser gives a broad touch to the nearest thing that hears clicks. Without this, that would
+    // be a button, even if the touch's middle is in the box.
+    on.mount={element.on_click(_ => {})}
   >
     <Guidelines/>
     <Followed letter={Shape.of(sample)}/>
@@ -50,6 +54,11 @@ fn tool_of(event: PointerEvent) -> Tool {
   claim (result == :stylus) == (event.pen and not event.touch)
 
   if event.touch { :finger } else if event.pen { :stylus } else { :mouse }
+}
+
+// The box is also given a broad touch that has just missed it.
+fn is_inside(event: PointerEvent) -> Bool {
+  0.0 <= event.x <= event.width and 0.0 <= event.y <= event.height
 }
 
 fn spot_under(event: PointerEvent) -> Spot { spot_at(event.x, event.y, event.width) }
