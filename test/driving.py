@@ -20,11 +20,15 @@ class Tab:
         self.session = self.send("Target.attachToTarget", **target, flatten=True)
         self.send("Page.navigate", url=address)
 
-    def send(self, method, **params):
+    def post(self, method, **params):
+        """Makes a call without waiting for its reply."""
         self.last_id += 1
         call = {"id": self.last_id, "method": method, "params": params, **self.session}
         self.browser.stdin.write(json.dumps(call).encode() + b"\0")
         self.browser.stdin.flush()
+
+    def send(self, method, **params):
+        self.post(method, **params)
         while (reply := self.receive()).get("id") != self.last_id:
             pass
         assert "result" in reply, reply
@@ -52,8 +56,11 @@ class Tab:
         while self.read(f"{element} == null"):
             assert time.monotonic() < deadline, f"nothing matches {selector}"
         self.read(f"{element}.scrollIntoView({{block: 'center'}})")
-        box = self.read(f"{element}.getBoundingClientRect().toJSON()")
+        box = self.frame(selector)
         return box["x"] + box["width"] / 2, box["y"] + box["height"] / 2
+
+    def frame(self, selector):
+        return self.read(f"document.querySelector({selector!r}).getBoundingClientRect().toJSON()")
 
     def press(self, selector, pointer, slide):
         x, y = self.find(selector)
@@ -63,6 +70,23 @@ class Tab:
 
     def click(self, selector):
         self.press(selector, "mouse", slide=0)
+
+    def enter(self, selector, text):
+        field = f"document.querySelector({selector!r})"
+        self.read(f"({field}.value = {json.dumps(text)}, {field}.dispatchEvent("
+                  "new Event('input', {bubbles: true})))")
+
+    def places_in(self, box, spots):
+        """Gives where some spots, in a box's own units, are in the window."""
+        frame = self.frame(f'[aria-label="Sample {box}"]')
+        scale = frame["width"] / 360
+        return [(frame["x"] + x * scale, frame["y"] + (y + 260) * scale) for x, y in spots]
+
+    def strokes(self):
+        """Gives the strokes that each of the lesson's boxes shows, as lists of spots."""
+        paths = self.read("[...document.querySelectorAll('.dry')].map(it => it.getAttribute('d'))")
+        return [[[tuple(map(int, spot.split(","))) for spot in stroke.split()]
+                 for stroke in path.split("M")[1:]] for path in paths]
 
 
 def serve(folder):

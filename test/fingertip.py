@@ -41,7 +41,7 @@ def go_round_the_boxes(tab):
         # These may press a button, but never write.
         for spot in around_a_box(inset=-6):
             before, _ = tab.sheet()
-            tab.touch_box(1, [spot], radius)
+            tab.touch(tab.places_in(1, [spot]), radius)
             after, _ = tab.sheet()
             assert all(new <= old for new, old in zip(after, before)), f"{spot} left {after}"
 
@@ -79,30 +79,16 @@ class TouchTab(Tab):
         self.read("document.querySelector('.sheet').scrollTop = 0")
         assert self.sheet() == ([1, 1, 1], 1)
 
-    def frame(self, selector):
-        return self.read(f"document.querySelector({selector!r}).getBoundingClientRect().toJSON()")
-
     def touch(self, places, radius):
         for i, (x, y) in enumerate(places):
             self.send("Input.dispatchTouchEvent", type="touchMove" if i else "touchStart",
                       touchPoints=[{"x": x, "y": y, "radiusX": radius, "radiusY": radius}])
         self.send("Input.dispatchTouchEvent", type="touchEnd", touchPoints=[])
 
-    def touch_box(self, box, spots, radius):
-        """The spots are in the box's own units."""
-        frame = self.frame(f'[aria-label="Sample {box}"]')
-        scale = frame["width"] / 360
-        self.touch([(frame["x"] + x * scale, frame["y"] + (y + 260) * scale) for x, y in spots],
-                   radius)
-
     def ink(self):
-        """Gives each box's strokes, as path data, and the box that has the star."""
-        paths, star = self.read("""[
-            [...document.querySelectorAll('.dry')].map(it => it.getAttribute('d')),
-            [...document.querySelectorAll('.box .star')].findIndex(it => it.ariaPressed == 'true'),
-        ]""")
-        boxes = [[stroke.split() for stroke in path.split("M")[1:]] for path in paths]
-        return boxes, star + 1 or None
+        """Gives each box's strokes, and the box that has the star."""
+        stars = self.read("[...document.querySelectorAll('.box .star')].map(it => it.ariaPressed)")
+        return self.strokes(), stars.index("true") + 1 if "true" in stars else None
 
     def sheet(self):
         """Gives how many strokes each box has, and the box that has the star."""
@@ -111,15 +97,15 @@ class TouchTab(Tab):
 
     def expect_written(self, box, spots, radius):
         before = self.ink()
-        self.touch_box(box, spots, radius)
+        self.touch(self.places_in(box, spots), radius)
         boxes, star = self.ink()
         counts = [len(strokes) for strokes in boxes]
         what = f"touching box {box} at {spots} with a radius of {radius} left {counts, star}"
         assert boxes[box - 1], what
         stroke = boxes[box - 1].pop()
         assert (boxes, star) == before, what
-        for point, spot in [(stroke[0], spots[0]), (stroke[-1], spots[-1])]:
-            assert math.dist(map(int, point.split(",")), spot) <= 2, f"{what}, and drew {stroke}"
+        for end in [0, -1]:
+            assert math.dist(stroke[end], spots[end]) <= 2, f"{what}, and drew {stroke}"
 
 
 if __name__ == "__main__":

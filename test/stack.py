@@ -4,7 +4,6 @@ also be saved with no network.
 
 A page test's worker and clock are simulated, so this uses the built site.
 """
-import json
 import os
 import pathlib
 import re
@@ -71,11 +70,6 @@ def save_with_the_site_gone(tab, downloads, site):
 
 
 class StackTab(Tab):
-    def enter(self, selector, text):
-        field = f"document.querySelector({selector!r})"
-        self.read(f"({field}.value = {json.dumps(text)}, {field}.dispatchEvent("
-                  "new Event('input', {bubbles: true})))")
-
     def text(self, selector):
         return self.read(f"document.querySelector({selector!r}).textContent")
 
