@@ -6,6 +6,7 @@ A page test waits for the page after every move, so this uses the built site.
 import json
 import math
 import os
+import random
 import signal
 import sys
 import tempfile
@@ -24,7 +25,7 @@ def write_ps_on_a_slow_device(tab, guests):
     tab.click(".whose .segmented button:last-child")
     tab.enter("#message", MESSAGE)
     tab.enter(".guests textarea", "\n".join(["Name", *map(str, range(guests))]))
-    tab.open_lesson('[aria-label="p: 1 sample"]')
+    tab.click('[aria-label="p: 1 sample"]')
     tab.send("Emulation.setCPUThrottlingRate", rate=6)
     for box in [2, 3]:
         stem, bowl = tab.places_in(box, STEM), tab.places_in(box, BOWL)
@@ -34,6 +35,41 @@ def write_ps_on_a_slow_device(tab, guests):
         _, saved = tab.wait_for_strokes(box, 2)
         assert max(x for x, _ in saved) - min(x for x, _ in saved) >= 70, f"the bowl is {saved}"
         assert all(min(math.dist(spot, drawn) for drawn in BOWL) <= 6 for spot in saved), saved
+
+
+def scribble_while_the_page_is_stuck(tab):
+    """A stroke comes out just the same as it does when the page hears each move as it's made."""
+    rng = random.Random(1)
+    tab.click('[aria-label="a: 0 samples"]')
+
+    # A stylus comes last, since no finger writes after it.
+    for pointer in ["mouse", "touch", "pen"]:
+        spots = [(rng.randrange(20, 340), rng.randrange(-240, 120)) for _ in range(25)]
+        places = tab.places_in(1, spots)
+        for step in steps_of(places, pointer):
+            tab.send(**step)
+            tab.read("null")
+        patient = tab.wait_for_strokes(1, 1)
+        tab.click('[aria-label="Clear sample 1"]')
+
+        tab.post("Runtime.evaluate", expression="for (end = Date.now() + 600; Date.now() < end;);")
+        tab.draw(places, pointer, seconds=0.8)
+        hurried = tab.wait_for_strokes(1, 1)
+        assert hurried == patient, f"{pointer}: {len(hurried[0])} spots, and not {len(patient[0])}"
+        tab.click('[aria-label="Clear sample 1"]')
+
+
+def steps_of(places, pointer):
+    """Gives the calls that draw one stroke."""
+    if pointer == "touch":
+        moves = [("touchMove" if i else "touchStart", [{"x": x, "y": y}])
+                 for i, (x, y) in enumerate(places)]
+        return [dict(method="Input.dispatchTouchEvent", type=step, touchPoints=points)
+                for step, points in [*moves, ("touchEnd", [])]]
+    moves = [("mouseMoved" if i else "mousePressed", place) for i, place in enumerate(places)]
+    return [dict(method="Input.dispatchMouseEvent", type=step, x=x, y=y, button="left",
+                 clickCount=1, pointerType=pointer)
+            for step, (x, y) in [*moves, ("mouseReleased", places[-1])]]
 
 
 def hand_with_one_p():
@@ -69,17 +105,11 @@ class BusyTab(Tab):
                       objectId=field["result"]["objectId"])
             self.find(".tile.written")
 
-    def open_lesson(self, tile):
-        self.click(tile)
-        self.find("dialog")
-
     def draw(self, places, pointer, seconds):
         """Sends each move on time, whether or not the page has heard the last."""
-        steps = [("mousePressed", places[0]), *[("mouseMoved", it) for it in places[1:]],
-                 ("mouseReleased", places[-1])]
-        for step, (x, y) in steps:
-            self.post("Input.dispatchMouseEvent", type=step, x=x, y=y, button="left",
-                      clickCount=1, pointerType=pointer)
+        steps = steps_of(places, pointer)
+        for step in steps:
+            self.post(**step)
             time.sleep(seconds / len(steps))
 
     def wait_for_strokes(self, box, count):
@@ -91,6 +121,8 @@ class BusyTab(Tab):
 if __name__ == "__main__":
     signal.signal(signal.SIGALRM, lambda *_: sys.exit("This took too long."))
     signal.alarm(240)
+    with chromium() as browser:
+        scribble_while_the_page_is_stuck(BusyTab(browser, serve(os.environ["SITE"])))
     for guests in [0, 100]:
         with chromium() as browser:
             write_ps_on_a_slow_device(BusyTab(browser, serve(os.environ["SITE"])), guests)
