@@ -25,7 +25,7 @@ def write_ps_on_a_slow_device(tab, guests):
     tab.click(".whose .segmented button:last-child")
     tab.enter("#message", MESSAGE)
     tab.enter(".guests textarea", "\n".join(["Name", *map(str, range(guests))]))
-    tab.click('[aria-label="p: 1 sample"]')
+    tab.open_lesson('[aria-label="p: 1 sample"]')
     tab.send("Emulation.setCPUThrottlingRate", rate=6)
     for box in [2, 3]:
         stem, bowl = tab.places_in(box, STEM), tab.places_in(box, BOWL)
@@ -40,7 +40,7 @@ def write_ps_on_a_slow_device(tab, guests):
 def scribble_while_the_page_is_stuck(tab):
     """A stroke comes out just the same as it does when the page hears each move as it's made."""
     rng = random.Random(1)
-    tab.click('[aria-label="a: 0 samples"]')
+    tab.open_lesson('[aria-label="a: 0 samples"]')
 
     # A stylus comes last, since no finger writes after it.
     for pointer in ["mouse", "touch", "pen"]:
@@ -104,6 +104,11 @@ class BusyTab(Tab):
             self.send("DOM.setFileInputFiles", files=[file.name],
                       objectId=field["result"]["objectId"])
             self.find(".tile.written")
+
+    def open_lesson(self, tile):
+        """Waits until the lesson has slid into place."""
+        self.click(tile)
+        self.read("await Promise.allSettled(document.getAnimations().map(it => it.finished))")
 
     def draw(self, places, pointer, seconds):
         """Sends each move on time, whether or not the page has heard the last."""

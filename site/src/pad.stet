@@ -33,11 +33,11 @@ pub view Pad(
     role="img"
     aria-label="Sample {box + 1}"
     on.pointerdown={press(event)}
-    on.pointermove={@pointers.drag(event.id, spot_under(event))}
+    on.pointermove={for spot in spots_passed(event) { @pointers.drag(event.id, spot) }}
     on.pointerup={lift(event)}
     on.pointercancel={if @pointers.tracing?.pointer == event.id { @pointers.drop_stroke() }}
-    // A browser gives a broad touch to the nearest thing that hears clicks. Without this, that would
-    // be a button, even if the touch's middle is in the box.
+    // A browser gives a broad touch to the nearest thing that hears clicks. Without this, that
+    // would be a button, even if the touch's middle is in the box.
     on.mount={element.on_click(_ => {})}
   >
     <Guidelines/>
@@ -62,6 +62,17 @@ fn is_inside(event: PointerEvent) -> Bool {
 }
 
 fn spot_under(event: PointerEvent) -> Spot { spot_at(event.x, event.y, event.width) }
+
+// A busy page gets one event for all the moves that it has missed. Some browsers can't list them.
+fn spots_passed(event: PointerEvent) -> List<Spot> {
+  merged = browser.event_of(event.handle)?.as<browser.PointerEvent>()
+    else panic("it isn't a pointer's event")
+  moves = merged.get_coalesced_events() catch _ { [] }
+  if moves.is_empty() { return [spot_under(event)] }
+
+  (left, top) = (event.client_x - event.x, event.client_y - event.y)
+  moves.map(move => spot_at(move.client_x - left, move.client_y - top, event.width))
+}
 
 view Guidelines() {
   <rect class="band" y={waist_line} width={box_width} height={-waist_line}/>
