@@ -5,7 +5,9 @@ import ./edith { ediths_hand }
 import ./manner { Manner }
 import ./note { compose }
 import ./paths { line_path }
-import ./reading { ink_of, place_of, set_list, set_stack, shown_lines, written, written_so_far }
+import ./reading {
+  ink_of, place_of, saved_pages, set_list, set_stack, shown_lines, written, written_so_far,
+}
 import ./symbols
 
 with test_tabs
@@ -65,6 +67,52 @@ test "each card has its own ink, and keeps it whatever happens to the others" {
   tab.reload()
   tab.click("Next")
   expect place_of(tab) == ["Card 2 of 3", "Ben"] and ink_of(tab) == second[2]
+}
+
+const addresses = "Name\tAddress\nGran\t\"Rose Cottage\nMill Lane\nYork\"\nTom\tLeeds"
+
+test "an address of three lines in one cell makes one card, and one page" {
+  set_time_limit(120s)
+  tab = open_tab("/")
+  set_stack(tab, `Dear {name}`, [addresses])
+  expect place_of(tab) == ["Card 1 of 2", "Gran"] and written(tab) == "Dear Gran"
+  tab.click("Next")
+  expect written(tab) == "Dear Tom"
+  tab.click("Save all the cards")
+  expect saved_pages(tab).size == 2
+}
+
+test "a cell's line breaks are written, and count toward a message's limits" {
+  set_time_limit(120s)
+  tab = open_tab("/")
+  set_stack(tab, `{address}`, [addresses])
+  expect written(tab) == "Rose Cottage\nMill Lane\nYork" and tab.is_visible("27 / 400")
+  set_stack(tab, "x".repeat(374) + `{address}`, [addresses])
+  expect tab.is_visible("Take out 1 character, and it will fit.")
+  set_stack(tab, "x\n".repeat(18) + `{address}`, [addresses])
+  expect tab.is_visible("Take out 1 line, and it will fit.")
+  tab.click("Next")
+  expect written(tab) == "x\n".repeat(18) + "Leeds"
+}
+
+const thanks = `Dear {name}, thanks for the {gift}.`
+
+test "a bar is part of a spreadsheet's cell, and still divides a line that's added by hand" {
+  tab = open_tab("/")
+  lines = ["Name\tAddress\tGift\tSent", "Ann\tFlat 2 | High St\tteapot\t", "Ben | Leeds | jam"]
+  set_stack(tab, thanks, lines)
+  expect written(tab) == "Dear Ann, thanks for the teapot."
+  tab.click("Next")
+  expect written(tab) == "Dear Ben, thanks for the jam."
+}
+
+test "a quoted cell has its own quotes and blank lines, and the guest's line goes on after it" {
+  tab = open_tab("/")
+  lines: List<Text> = ["Name\tNote\tGift", "Ann\t" + `"the ""blue"" one`, "", "chipped\"\tteapot"]
+  set_stack(tab, thanks, [lines.join("\n")])
+  expect place_of(tab)[0] == "Card 1 of 1" and written(tab) == "Dear Ann, thanks for the teapot."
+  tab.type("Your message", `{note}`)
+  expect written(tab) == "the \"blue\" one\n\nchipped"
 }
 
 // People's cards depend on these fingerprints, which are from a build that gave quotes no meaning.
