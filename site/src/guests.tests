@@ -44,6 +44,85 @@ test "any table reads back, however it's padded and divided" (seed: u16) {
   for i, line in list.lines { expect line == expected[i + 1] }
 }
 
+const words: List<Text> = [
+  "Ann",
+  "Zoë",
+  "Flat 2 | High St",
+  "|",
+  `12" pan`,
+  `"pot"`,
+  `""`,
+  `"Bo" Li`,
+]
+
+const breaks: List<Text> = ["\n", "\n\n", "\"\n", "\n\"", "\t\n", "\"\t\n\t\"", " | \n"]
+
+// A cell that's empty, or has one line, or has several.
+fn any_cell(edit rng: random.Rng) -> Text {
+  var cell = ""
+  for i in 0..rng.below(4) {
+    if i > 0 { cell += breaks[rng.below(breaks.size)] }
+    cell += words[rng.below(words.size)]
+  }
+
+  cell
+}
+
+fn as_copied(cell: Str) -> Text {
+  if cell.has('\n') { `"` + cell.replace(`"`, `""`) + `"` } else { cell }
+}
+
+test "whatever a spreadsheet copies reads back cell for cell, among lines added by hand" (
+  seed: u16,
+) {
+  var rng = random.new(seed), lines = List<Text>(), expected = List<List<Text>>()
+  for _ in 0..=rng.below(6) {
+    if rng.below(4) == 0 {
+      lines.push(`Ben | "jam" | Leeds`)
+      expected.push(["Ben", `"jam"`, "Leeds"])
+    }
+
+    var row = List<Text>()
+    for _ in 0..2 + rng.below(3) { row.push(any_cell(edit rng)) }
+    lines.push(row.map(as_copied).join("\t"))
+    while row.last() == "" { _ = row.pop() }
+    if not row.is_empty() { expected.push(row) }
+  }
+
+  list = GuestList.parse(lines.join("\n").replace("\n", each("\n", "\r\n")) + each("", "\n"))
+  expect list.columns == (expected.first() else [])
+  expect list.lines.size == max(expected.size - 1, 0)
+  for i, line in list.lines { expect line == expected[i + 1] }
+}
+
+// This shows each line's cells in brackets. ⇥ is a tab, and ⏎ is a line break.
+fn read_as(text: Str) -> Text {
+  list = GuestList.parse(text.replace("⇥", "\t").replace("⏎", "\n"))
+  var lines: List<Text> = ["[{list.columns.join("][")}]"]
+  for line in list.lines { lines.push("[{line.join("][")}]") }
+  lines.join(" ").replace("\t", "⇥").replace("\n", "⏎")
+}
+
+test read_as {
+  `"a⏎b|c⇥d"⏎e|f`       => `[a⏎b|c⇥d] [e][f]`
+  `"a⏎b"⇥c|d`           => `[a⏎b][c|d]`
+  `a|b⇥⏎⇥c|d`           => `[a|b] [][c|d]`
+  `" ⏎a⏎ "⇥"⏎"⇥b`       => `[a][][b]`
+  `"""a⏎b"""`           => `["a⏎b"]`
+  "\u{feff}\"a⏎b\""     => `[a⏎b]`
+  // These quotes enclose no cell.
+  `"a⇥b"⇥"c""d"`        => `["a][b"]["c""d"]`
+  `a|"b⏎c"`             => `[a]["b] [c"]`
+  `a⇥ "b⏎c"`            => `[a]["b] [c"]`
+  `"a⏎b" ⇥c`            => `["a] [b"][c]`
+  `"a⏎b"|c`             => `["a] [b"][c]`
+  `"a⏎b""`              => `["a] [b""]`
+  `""⏎b"`               => `[""] [b"]`
+  // A stray quote leaves a later cell alone, but two of them can look like one cell's.
+  `a⇥"jam⏎b⇥"c⏎d"`      => `[a]["jam] [b][c⏎d]`
+  `Ben⇥"jam⏎Tom⇥12"⏎Cy` => `[Ben][jam⏎Tom⇥12] [Cy]`
+}
+
 fn named(name: Str) -> List<Size> {
   columns_named(["Name", "", "Prénom", "NAME", "Big day"], name)
 }

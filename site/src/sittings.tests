@@ -8,3 +8,8 @@ test "a line's seed never changes" {
   write_again(edit rewrites, lines, 2)
   expect seed_of(lines, 2, rewrites) == 35_190_842_761_001
 }
+
+test "a tab in a cell isn't taken for the one between two cells" {
+  lines: List<Line> = [["a\nb\tc"], ["a\nb", "c"]]
+  expect first_seed(lines, 0) != first_seed(lines, 1)
+}
