@@ -28,8 +28,9 @@ test "any table reads back, however it's padded and divided" (seed: u16) {
   var rng = random.new(seed), text = "", expected = List<List<Text>>()
   for _ in 0..rng.below(8) {
     var row = List.filled_by(1 + rng.below(4), _ => cells[rng.below(cells.size)])
+    divider = ["|", "\t"][rng.below(2)]
     for i, cell in row {
-      if i > 0 { text += ["|", "\t"][rng.below(2)] }
+      if i > 0 { text += divider }
       text += padding[rng.below(padding.size)] + cell + padding[rng.below(padding.size)]
     }
 

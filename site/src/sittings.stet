@@ -32,12 +32,17 @@ fn fingerprint(line: Line) -> Int {
   claim never panics
   claim 0 <= result < 1 << 42
 
-  var hash = fnv.hash_64(line[0])
+  var hash = fnv.hash_64(without_tabs(line[0]))
   for cell in line[1..] {
-    hash = fnv.hash_64(cell, earlier: fnv.hash_64("\t", earlier: hash))
+    hash = fnv.hash_64(without_tabs(cell), earlier: fnv.hash_64("\t", earlier: hash))
   }
 
   Int(splitmix.mix(hash) >> 22)
+}
+
+// A tab stands between two cells, so one in a cell becomes a byte that no text has.
+fn without_tabs(cell: Str) -> List<u8> {
+  cell.bytes.map(byte => if byte == '\t' { 0xff } else { byte })
 }
 
 pub fn write_again(edit rewrites: Rewrites, lines: [Line], card: Size) {
