@@ -38,6 +38,27 @@ test "a character that has a sample isn't asked for again when it's encoded anot
   expect ink_for(tab, each("e\u{301}", "♥\u{fe0f}", "f\u{200c}")).size == 1
 }
 
+test "an unseen character after a letter is left out, and nothing is asked for" {
+  tab = open_with(hand_of("é"))
+  ink = ink_for(tab, "a" + each("\u{34f}", "\u{fe00}", "\u{e0041}") + "b")
+  expect ink.size == 2 and ink == ink_for(tab, "ab")
+}
+
+test "an unseen character between a letter and its accent is left out" {
+  tab = open_with(hand_of("é"))
+  ink = ink_for(tab, "e\u{34f}\u{301}")
+  expect ink.size == 1 and ink == ink_for(tab, "é")
+}
+
+test "the flags of Scotland and Wales are asked for as two characters" {
+  flags: List<Text> = [
+    "🏴\u{e0067}\u{e0062}\u{e0073}\u{e0063}\u{e0074}\u{e007f}",
+    "🏴\u{e0067}\u{e0062}\u{e0077}\u{e006c}\u{e0073}\u{e007f}",
+  ]
+  tab = open_tab("/")
+  expect ink_for(tab, flags.join("")).is_empty() and tab.texts(css(".wanted li")) == flags
+}
+
 // A reader can't tell the spellings in one of these lists apart.
 const lookalikes: List<List<Text>> = [
   ["l", "l\u{200c}", "l\u{200d}"],
