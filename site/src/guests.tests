@@ -133,6 +133,7 @@ test named {
   "PRÉNOM"        => [2]
   "pre\u{301}nom" => [2]
   "pré\u{ad}nom"  => [2]
+  "pr\u{34f}énom" => [2]
   "prenom"        => []
   " big DAY "     => [4]
   "big"           => []

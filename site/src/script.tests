@@ -1,3 +1,4 @@
+import unicode
 import ./fixtures { babble, hand_of, jumble, scribbled_hand, sheet_of, slash, starring, stroke }
 
 fn choices(hand: Hand, message: Str, variety: F64) -> List<Int>? {
@@ -21,6 +22,37 @@ test "a sample under a character's plain spelling is used ahead of one under ano
 test "a message with nothing unseen in it is taken exactly as it's typed" (seed: u16) {
   message = "{jumble(seed, 50)}\n\t "
   expect characters(hand_of("abc"), message).join("") == message
+}
+
+// Every character that Unicode says is unseen, and some control characters.
+fn all_unseen() -> List<Char> {
+  var unseen: List<Char> = ['\u{0}', '\u{7}', '\u{7f}']
+  for code in 0..0xe1000 {
+    if Char.of(code) is some(character) and unicode.is_default_ignorable(character) {
+      unseen.push(character)
+    }
+  }
+
+  unseen
+}
+
+test "no unseen character changes what's written, wherever it is among letters and accents" {
+  set_time_limit(120s)
+  pieces: List<Text> = ["a", "b", " ", "e", "\u{323}", "\u{302}", "\n", "\u{301}", "字", "1", "❤"]
+  expected: List<Text> = ["a", "b", " ", "ệ", "\n", "\u{301}", "字", "1", "❤"]
+  for unseen in all_unseen() {
+    expect characters(Hand(), "{unseen}{pieces.join("{unseen}")}{unseen}{unseen}") == expected
+  }
+}
+
+test "no unseen character changes the flag or the emoji that it follows" {
+  set_time_limit(120s)
+  scotland = "🏴\u{e0067}\u{e0062}\u{e0073}\u{e0063}\u{e0074}\u{e007f}"
+  symbols: List<Text> = ["🇫🇷", scotland, "🏴", "🏳\u{fe0f}\u{200d}🌈", "1\u{fe0f}\u{20e3}"]
+  for unseen in all_unseen() {
+    expect characters(Hand(), symbols.map(it => "{it}{unseen}").join(" ")).filter(needs_ink)
+      == symbols
+  }
 }
 
 // A sample is kept under its character's spelling, so these have to stay the same.
