@@ -1,6 +1,6 @@
 // A guest list is a line of column names, and then a line of cells for each card.
 import unicode
-import ./symbols { has_ink, plain, takes_room }
+import ./symbols { has_ink }
 
 const cell_ends = ascii_set("\t\n")
 
@@ -90,6 +90,4 @@ fn is_same_name(heading: Str, name: Str) -> Bool {
   not heading.is_empty() and name_key(heading) == name_key(name)
 }
 
-fn name_key(name: Str) -> Text {
-  unicode.name_key(symbols.split(name).filter(takes_room).map(plain).join(""))
-}
+fn name_key(name: Str) -> Text { unicode.name_key(symbols.seen_in(name).join("")) }

@@ -1,7 +1,7 @@
 // A script says which sample stands for each character of a message.
 import random
 import ./hand { Hand, Sample }
-import ./symbols { needs_ink, plain, takes_room }
+import ./symbols { has_stray, needs_ink, plain }
 
 // `choice` is the sample's place among those of its symbol. A blank's sample has no strokes.
 pub data Pick { symbol: Text, choice: Int = 0, sample: Sample = Sample {} }
@@ -11,10 +11,13 @@ pub data Pick { symbol: Text, choice: Int = 0, sample: Sample = Sample {} }
 pub fn characters(hand: Hand, message: Str) -> List<Text> {
   var keys = Map<Text, Text>()
   for key in hand.sheets.keys() {
-    if needs_ink(key) and hand.knows(key) and not hand.knows(plain(key)) { keys[plain(key)] = key }
+    if not needs_ink(key) or not hand.knows(key) or hand.knows(plain(key)) { continue }
+
+    // Older builds asked again for a character with a stray after it, but went on using the other.
+    if not (has_stray(key) and keys.has(plain(key))) { keys[plain(key)] = key }
   }
 
-  symbols.split(message).filter(takes_room).map(plain).map(symbol => keys.get(symbol) else symbol)
+  symbols.seen_in(message).map(symbol => keys.get(symbol) else symbol)
 }
 
 // The symbols that have to be asked for, each once, in the order that they were typed.

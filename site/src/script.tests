@@ -19,6 +19,13 @@ test "a sample under a character's plain spelling is used ahead of one under ano
   expect characters(hand, "é e\u{301}") == ["é", " ", "é"]
 }
 
+test "a sample that was written for a character and an unseen one serves, but displaces no other" {
+  var hand = hand_of("")
+  keys: List<Text> = each(["❤\u{fe0f}", "❤\u{fe00}"], ["❤\u{fe00}", "❤\u{fe0f}"])
+  for key in keys + ["ñ\u{34f}"] { _ = hand.add(key, slash(60)) }
+  expect characters(hand, "❤ñ") == ["❤\u{fe0f}", "ñ\u{34f}"]
+}
+
 test "a message with nothing unseen in it is taken exactly as it's typed" (seed: u16) {
   message = "{jumble(seed, 50)}\n\t "
   expect characters(hand_of("abc"), message).join("") == message

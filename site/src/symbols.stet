@@ -8,15 +8,62 @@ pub fn split(message: Str) -> List<Text> {
   symbols
 }
 
+// The symbols that a reader would see in some text, each spelled plainly.
+pub fn seen_in(text: Str) -> List<Text> {
+  var symbols = List<Text>()
+  for symbol in split(text).filter(takes_room) {
+    // A soft hyphen or its like may have come between a letter and its accent.
+    last = symbols.size - 1
+    if last >= 0 and symbol.char_list().all(is_accent_or_unseen) and takes_accent(symbols[last]) {
+      symbols[last].add(symbol)
+    } else {
+      symbols.push(symbol)
+    }
+  }
+
+  symbols.map(plain)
+}
+
 // The usual spelling of a symbol, for all those that look the same in handwriting. An accent may be
-// encoded apart from its letter, and a heart may be followed by a request to draw it in color.
+// encoded apart from its letter, and unseen characters may follow either. Those only stay if they
+// join two pieces, as in a family's emoji, or are the tags that say whose a flag is.
 pub fn plain(symbol: Str) -> Text {
-  (seen, _) = unicode.split_suffix_where(symbol, is_style_hint)
+  (pieces, _) = unicode.split_suffix_where(symbol, is_accent_or_unseen)
+  flag_size = tagged_flag_size(symbol)
+  var seen = ""
+  for (at, character) in unicode.char_indices(symbol) {
+    joins = is_joiner(character) and at < pieces.size
+    names_flag = character is '\u{e0020}'..='\u{e007f}' and at < flag_size
+    if joins or names_flag or not unicode.is_default_ignorable(character) {
+      seen.push_char(character)
+    }
+  }
+
   unicode.nfc(seen)
 }
 
-fn is_style_hint(character: Char) -> Bool {
-  character is '\u{200c}' | '\u{200d}' | '\u{fe0e}' | '\u{fe0f}'
+// A flag such as Scotland's is a black one, some tags, and an end tag. This is 0 for anything else.
+fn tagged_flag_size(symbol: Str) -> Size {
+  (flag, some(rest)) = symbol.cut_text("\u{e007f}") else return 0
+  if flag.starts_with("🏴") and flag != "🏴" { symbol.size - rest.size } else { 0 }
+}
+
+// Whether a symbol has an unseen character that couldn't join anything.
+pub fn has_stray(symbol: Str) -> Bool {
+  symbol.char_list().any(it => unicode.is_default_ignorable(it) and not is_joiner(it))
+}
+
+// These are the joiners, the requests to draw an emoji plain or in color, and Korean's blank vowel.
+fn is_joiner(character: Char) -> Bool {
+  character is '\u{200c}' | '\u{200d}' | '\u{fe0e}' | '\u{fe0f}' | '\u{1160}'
+}
+
+fn is_accent_or_unseen(character: Char) -> Bool {
+  unicode.mark_category(character) == :nonspacing_mark or unicode.is_default_ignorable(character)
+}
+
+fn takes_accent(symbol: Str) -> Bool {
+  not is_line_break(symbol) and symbol is not "\t" | "\u{b}" | "\u{c}" | "\u{85}"
 }
 
 // A soft hyphen or a zero-width space is neither ink nor a blank.

@@ -35,6 +35,10 @@ test "a symbol's plain spelling is the same kind of symbol" (message: Text) {
   }
 }
 
+test "a Korean syllable with a blank for its vowel stays one character" {
+  expect is_writable(plain("\u{1100}\u{1160}\u{11a8}"))
+}
+
 test "only unseen characters take no room" {
   expect takes_room(each("a", " ", "\t", "\n", "\r\n", "\u{a0}", "\u{3000}"))
   expect not takes_room(each("\u{ad}", "\u{200b}", "\u{feff}", "\u{7}"))
