@@ -10,7 +10,7 @@ pub type Line = List<Text> where it.size >= 1
 pub data GuestList { columns: List<Text> = [], lines: List<Line> = [] }
 
 pub fn GuestList.parse(text: Str) -> GuestList {
-  lines = rows_of(text).filter_map(line_of)
+  lines = rows_of(text).filter_map(cells_of)
   columns = lines.first() else return GuestList {}
   GuestList { columns, lines: lines[1..] }
 }
@@ -56,7 +56,7 @@ fn closing_quote(text: Str) -> Size? {
   }
 }
 
-fn line_of(row: List<Text>) -> Line? {
+fn cells_of(row: List<Text>) -> Line? {
   // A line has more cells than there are columns only if there's text in one of those.
   claim if result is some(cells) { not cells[cells.size - 1].is_empty() }
 
