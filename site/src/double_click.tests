@@ -113,6 +113,22 @@ fn line_up(tab: BrowserTab, part: Str) -> (Place, Text) {
   (Place { x: x.clamp(box.x + 2.0, box.x + box.width - 2.0), y }, symbol)
 }
 
+test "double-tapping a tile on a phone changes no sample or star" {
+  set_time_limit(120s)
+  tab = open_full_hand(390, 844)
+  before = tab.stored(:unsent, "hand")
+  tab.hover(tile("c"))
+  tab.scroll_by(tile("c"), 0.0, tab.bounding_box(tile("c")).y - 320.0)
+  box = tab.bounding_box(tile("c"))
+  expect box.y.is_near(320.0, 1.0)
+
+  middle = Place { x: box.x + box.width / 2.0, y: box.y + box.height / 2.0 }
+  press(tab, :finger, tile("c"), middle)
+  wait(150ms)
+  press(tab, :finger, css("dialog"), middle)
+  expect tab.texts(css("dialog h2 b")) == ["c"] and tab.stored(:unsent, "hand") == before
+}
+
 test "a second click or tap does nothing, whatever part of the lesson it lands on" {
   set_time_limit(120s)
   tab = open_full_hand(390, 844)
