@@ -29,6 +29,31 @@ test "a backup's samples that there's no room for are mentioned" {
   expect tab.is_visible("Left out 2 samples whose boxes are full.")
 }
 
+// The page lists the newest first, and this gives them in the order that they came.
+fn notices_of(tab: BrowserTab) -> List<Text> {
+  tab.texts(css(".toasts > *")).map(toast => toast.replace(" ×", "")).reversed()
+}
+
+test "a backup gets a notice for each thing that became of its samples" {
+  var backup = hand_of("ab")
+  for key in ["a", "hello"] { _ = backup.add(key, slash(1)) }
+  tab = open_tab("/")
+  tab.store(:unsent, "hand", json.encode(hand_of("aaa")))
+  load(tab, json.encode(backup), "Added 1 sample.")
+  expect notices_of(tab) == [
+    "Added 1 sample.",
+    "Left out 1 sample whose boxes are full.",
+    "Left out 1 sample that wasn’t of one visible character.",
+  ]
+}
+
+test "a sample that you have already isn't said to be left out, though its boxes are full" {
+  tab = open_tab("/")
+  tab.store(:unsent, "hand", json.encode(hand_of("aaa")))
+  load(tab, json.encode(hand_of("a")), "Nothing was added.")
+  expect notices_of(tab) == ["Nothing was added. You have those samples already."]
+}
+
 // The number of samples in the notice that has these words, or 0 if there's no such notice.
 fn figure(tab: BrowserTab, before: Str, after: Str) -> Int {
   for count in 1..=9 {

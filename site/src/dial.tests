@@ -38,3 +38,19 @@ test "turning the dial back gives the same writing again" {
   tab.type("How human", "70")
   expect path_of(tab, 4) == before
 }
+
+test "each verdict has its own stretch of the dial, and the pass mark is 40" {
+  tab = open_tab("/")
+  for (settings, words, tick) in [
+    ([0, 12], "Beep. Access denied.", "Failed"),
+    ([13, 39], "Suspiciously neat.", "Failed"),
+    ([40, 64], "Probably a person.", "Passed"),
+    ([65, 87], "Has had a long day.", "Passed"),
+    ([88, 100], "No machine is this tired.", "Passed"),
+  ] {
+    for setting in settings {
+      tab.type("How human", "{setting}")
+      expect tab.texts(css(".verdict small")) == [words] and tab.name_of(css(".tick")) == tick
+    }
+  }
+}

@@ -129,6 +129,23 @@ test "double-tapping a tile on a phone changes no sample or star" {
   expect tab.texts(css("dialog h2 b")) == ["c"] and tab.stored(:unsent, "hand") == before
 }
 
+test "a double-click or a double tap on Write my alphabet opens it at a, with empty boxes" {
+  set_time_limit(120s)
+  (pointer, width, height): (Pointer, Int, Int) = each((:mouse, 1280, 900), (:finger, 390, 844))
+  tab = open_blank_tab()
+  if pointer == :finger { tab.add_touch_screen() }
+  tab.resize(width, height)
+  tab.visit("/")
+  tab.hover("Write my alphabet")
+  box = tab.bounding_box("Write my alphabet")
+  middle = Place { x: box.x + box.width / 2.0, y: box.y + box.height / 2.0 }
+  press(tab, pointer, "Write my alphabet", middle)
+  wait(150ms)
+  press(tab, pointer, css("dialog"), middle)
+  expect tab.texts(css("dialog h2, dialog .place")) == ["Write a small a", "1 of 26"]
+  expect strokes_of(tab) == [0, 0, 0]
+}
+
 test "a second click or tap does nothing, whatever part of the lesson it lands on" {
   set_time_limit(120s)
   tab = open_full_hand(390, 844)
@@ -190,4 +207,12 @@ test "a dot is a sample, and two quick dots are both kept, even at one spot" {
   }
 
   expect strokes_of(tab) == [2, 2, 0]
+}
+
+test "in a lesson that the keyboard opened, a click is a dot at once, but a right click isn't" {
+  tab = open_tab("/")
+  tab.press_in("a: 0 samples", "enter")
+  draw(tab, 1, [(150, 0)])
+  tab.right_click(pad(2))
+  expect strokes_of(tab) == [1, 0, 0]
 }

@@ -209,3 +209,15 @@ test "the cards can be turned on a phone, however long a first cell is" {
     expect box.x >= 0.0 and box.x + box.width <= 360.0
   }
 }
+
+test "a reload keeps the paper, but not the card that was turned to, the joins or the open list" {
+  tab = open_tab("/")
+  set_stack(tab, `Dear {name}`, ["Name", "Ann", "Ben"])
+  for button in ["Next", "Black on kraft", "Show the joins"] { tab.click(button) }
+  expect place_of(tab) == ["Card 2 of 2", "Ben"] and tab.count(css("#note circle")) > 0
+  tab.reload()
+  expect place_of(tab) == ["Card 1 of 2", "Ann"] and written(tab) == "Dear Ann"
+  expect tab.attribute("Black on kraft", "aria-pressed") == "true"
+  expect tab.attribute(css("#note > rect"), "fill") == "#cfab7b"
+  expect tab.count(css("#note circle")) == 0 and not tab.is_visible("Your list")
+}

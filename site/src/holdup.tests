@@ -238,3 +238,21 @@ test "a slip with a very long name stays on a phone's card" {
   expect slip.width <= card.width and slip.height <= card.height
   expect not tab.overflows_horizontally(css("html, main, .slip, .slip p"))
 }
+
+test "a column's name that has a line break needs it in braces too" {
+  tab = open_tab("/")
+  set_stack(tab, "\{big\nday}", ["Name\t\"Big\nday\"", "Ann\tMonday"])
+  expect place_of(tab) == ["Card 1 of 1", "Ann"] and written(tab) == "Monday"
+  set_message(tab, `{big day}`)
+  expect_refused(tab, "No column is named “big day”.")
+}
+
+test "the lesson leaves out what a card lacks if something else holds it up first" {
+  tab = open_tab("/")
+  set_stack(tab, `Dear {name}`, ["Name", "Ann", "Zoë", "José|York"])
+  expect held_up(tab) == ["2 cards are held up."]
+  tab.click("Next")
+  expect place_of(tab)[1] == "Zoë" and tab.texts(css(".wanted li")) == ["ë"]
+  tab.click("Next")
+  expect_refused(tab, "It has text beyond the last column.")
+}
