@@ -3,7 +3,6 @@ import icons { Icon }
 import ./backup { Backup, UnsavedWarning }
 import ./copybook
 import ./desk
-import ./double_click { Click }
 import ./hand { Hand, Sample, boxes_per_sheet }
 import ./paths { curve_path }
 import ./shape { Bounds, Shape }
@@ -69,14 +68,14 @@ view Tiles(group: Group) {
   </div>
 }
 
-view Tile(symbol: Str, samples: [Sample], starred: Size?, on.open: Click?) {
+view Tile(symbol: Str, samples: [Sample], starred: Size?, on.open: PointerEvent) {
   live mention = if starred is none { "" } else { ", with a star" }
 
   <button
     class="plain tile"
     class.written={not samples.is_empty()}
     aria-label="{symbol}: {samples.size.with_noun("sample", "samples")}{@mention}"
-    on.click={on.open(Click.of(event))}
+    on.click={on.open(event)}
   >
     if samples.get(starred else 0) is some(sample) {
       strokes = Shape.of(sample).strokes

@@ -6,7 +6,6 @@ import ./card { Card }
 import ./copybook
 import ./desk
 import ./dial { Dial }
-import ./double_click { Click }
 import ./guest_box { GuestBox }
 import ./lesson { LessonDialog }
 import ./obstacle { most_characters }
@@ -62,14 +61,14 @@ view WhoseHand() {
       </button>
       <button aria-pressed={desk.writer == :me} on.click={desk.choose_writer(:me)}>"My own"</button>
     </div>
-    <button class="primary" on.click={write_alphabet(Click.of(event))}>
+    <button class="primary" on.click={write_alphabet(event)}>
       <Icon name={icons.pen_line}/>"Write my alphabet"
     </button>
   </div>
 }
 
 // This picks up at the first small letter that has no sample.
-fn write_alphabet(click: Click?) {
+fn write_alphabet(click: PointerEvent) {
   letters = Group.small.members(copybook.own)
   desk.choose_writer(:me)
   first = letters.find_where(letter => not copybook.own.knows(letter)) else 0

@@ -2,11 +2,11 @@
 // saved as the pen lifts, so there's never anything left to confirm.
 import storage
 import extra/undo
-import ./double_click { Click }
+import ./double_click
 import ./hand { BoxIndex, Hand, Sheet, Stroke }
 
-// Some characters to write, the one that's open, and the click that opened the lesson.
-pub data Lesson { symbols: List<Text>, at: Int, opened_by: Click? } where 0 <= at < symbols.size
+// Some characters to write, and the one that's open.
+pub data Lesson { symbols: List<Text>, at: Int } where 0 <= at < symbols.size
 
 pub fn Lesson.symbol(self) -> Str { @symbols[@at] }
 pub fn Lesson.is_at_end(self) -> Bool { @at == @symbols.size - 1 }
@@ -33,9 +33,18 @@ pub var lesson: Lesson? = none
 var history = undo.History<Sheet>.new()
 pub live can_undo = @history.can_undo()
 
-pub fn open(symbols: [Text], at: Int, opened_by: Click?) {
+pub fn open(symbols: [Text], at: Int, click: PointerEvent) {
+  double_click.begin(click)
+  show_sheet(symbols, at)
+}
+
+pub fn turn_to(at: Int) {
+  if @lesson is some(lesson) { show_sheet(lesson.symbols, at) }
+}
+
+fn show_sheet(symbols: [Text], at: Int) {
   if not (0 <= at < symbols.size) { return }
-  @lesson = Lesson { symbols, at, opened_by }
+  @lesson = Lesson { symbols, at }
   @history.clear()
 }
 

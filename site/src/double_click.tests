@@ -216,3 +216,15 @@ test "in a lesson that the keyboard opened, a click is a dot at once, but a righ
   tab.right_click(pad(2))
   expect strokes_of(tab) == [1, 0, 0]
 }
+
+test "a stylus's second tap leaves no mark and shuts out no finger, unless it goes on to write" {
+  (start, slip, far) = (Spot { x: 150, y: 0 }, Spot { x: 160, y: 0 }, Spot { x: 200, y: 0 })
+  writes = each(true, false)
+  var presses = Presses()
+  presses.press(1, :stylus, 0, start, hold_back: true)
+  presses.drag(1, slip)
+  if writes { presses.drag(1, far) }
+  expect presses.lift(1, start) == if writes { [start, slip, far, start] } else { none }
+  presses.press(2, :finger, 1, start)
+  expect (presses.lift(2, start) is none) == writes
+}

@@ -1,7 +1,6 @@
 // When there's no note, a slip on the card says why, and what to do about it.
 import ./copybook
 import ./desk
-import ./double_click { Click }
 
 pub view Holdup() {
   <div class="holdup" role="status">
@@ -26,7 +25,7 @@ pub view Holdup() {
         <ul class="characters wanted">
           for symbol in symbols { <li>{symbol}</li> }
         </ul>
-        <button class="primary" on.click={copybook.open(symbols, 0, Click.of(event))}>
+        <button class="primary" on.click={copybook.open(symbols, 0, event)}>
           "Write {symbols.size.with_noun("character", "characters")}"
         </button>
       </Slip>

@@ -5,31 +5,20 @@ import unicode
 import widgets/dialog
 import ./backup { UnsavedWarning }
 import ./copybook { Lesson }
-import ./double_click { Click, is_second_click }
+import ./double_click { Presses }
 import ./hand { BoxIndex, boxes_per_sheet }
 import ./pad { Pad }
-import ./tracing { Pointers }
 
 pub view LessonDialog(lesson: Lesson, on.close) {
-  var pointers = Pointers()
-  var is_pressed_again = false
-
-  // Stet drops most second clicks by itself, but not one that's held past the half second, or that
-  // the system finds too slow for a double-click. This hears a click before any button does.
-  fn drop_second_click(element: HTMLElement) {
-    element.on_click(
-      click => if @is_pressed_again and click.detail > 0 { click.stop_propagation() },
-      capture: true,
-    )
-  }
+  var presses = Presses()
 
   task turn_sheet {
     restart on lesson.at
 
     // A stylus is remembered from sheet to sheet.
-    claim @pointers.has_stylus == old @pointers.has_stylus
+    claim @presses.pointers.has_stylus == old @presses.pointers.has_stylus
 
-    @pointers.drop_stroke()
+    @presses.drop_stroke()
   }
 
   <dialog.AlertDialog
@@ -37,10 +26,8 @@ pub view LessonDialog(lesson: Lesson, on.close) {
     role="dialog"
     aria-label="Write your samples"
     on.close={on.close()}
-    on.mount={drop_second_click(element)}
-    on.pointerdown={@is_pressed_again = is_second_click(event, lesson.opened_by)}
-    // Nor does it move the focus, or select a word.
-    on.mousedown={if @is_pressed_again { event.prevent_default() }}
+    on.mount={double_click.shield(element)}
+    on.pointerdown={double_click.judge(event, edit @presses)}
   >
     <header>
       <h2>"Write {introduction(lesson.symbol())}" <b>{lesson.symbol()}</b></h2>
@@ -54,7 +41,7 @@ pub view LessonDialog(lesson: Lesson, on.close) {
         "Sit it on the red line, with small letters filling the blue band. "
         "One sample will do, but two or three look more like you."
       </p>
-      <Boxes key={lesson.symbol()} lesson={lesson} pointers={edit @pointers}/>
+      <Boxes key={lesson.symbol()} symbol={lesson.symbol()} presses={edit @presses}/>
     </div>
     <UnsavedWarning/>
     <Steps lesson={lesson} on.finish={on.close()}/>
@@ -69,15 +56,10 @@ fn introduction(symbol: Str) -> Text {
   if characters.any(unicode.is_digit) { "the digit " } else { "the sign " }
 }
 
-view Boxes(lesson: Lesson, edit pointers: Pointers) {
+view Boxes(symbol: Str, edit presses: Presses) {
   <div class="boxes">
     for box in 0..boxes_per_sheet {
-      <SampleBox
-        symbol={lesson.symbol()}
-        opened_by={lesson.opened_by}
-        box={box}
-        pointers={edit @pointers}
-      />
+      <SampleBox symbol={symbol} box={box} presses={edit @presses}/>
     }
     <p class="legend">
       <span class="enters">"Pen enters"</span><span class="leaves">"Pen leaves"</span>
@@ -85,7 +67,7 @@ view Boxes(lesson: Lesson, edit pointers: Pointers) {
   </div>
 }
 
-view SampleBox(symbol: Str, opened_by: Click?, box: BoxIndex, edit pointers: Pointers) {
+view SampleBox(symbol: Str, box: BoxIndex, edit presses: Presses) {
   live sheet = copybook.own.sheet(symbol)
   live sample = @sheet.boxes[box]
 
@@ -93,8 +75,7 @@ view SampleBox(symbol: Str, opened_by: Click?, box: BoxIndex, edit pointers: Poi
     <Pad
       sample={@sample}
       box={box}
-      opened_by={opened_by}
-      pointers={edit @pointers}
+      presses={edit @presses}
       on.stroke={copybook.add_stroke(symbol, box, value)}
     />
     <div class="box-tools">
@@ -120,10 +101,8 @@ view SampleBox(symbol: Str, opened_by: Click?, box: BoxIndex, edit pointers: Poi
 }
 
 view Steps(lesson: Lesson, on.finish) {
-  fn turn_to(at: Int) { copybook.open(lesson.symbols, at, lesson.opened_by) }
-
   fn go_on() {
-    if lesson.is_at_end() { on.finish() } else { turn_to(lesson.at + 1) }
+    if lesson.is_at_end() { on.finish() } else { copybook.turn_to(lesson.at + 1) }
   }
 
   <footer>
@@ -134,7 +113,7 @@ view Steps(lesson: Lesson, on.finish) {
     >
       <Icon name={icons.undo_2}/>"Undo"
     </button>
-    <button disabled={lesson.at == 0} on.click={turn_to(lesson.at - 1)}>"Back"</button>
+    <button disabled={lesson.at == 0} on.click={copybook.turn_to(lesson.at - 1)}>"Back"</button>
     <button class="primary" autofocus on.click={go_on()}>
       if lesson.is_at_end() { "Done" } else { "Next" }
     </button>

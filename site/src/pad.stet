@@ -1,30 +1,24 @@
 // A pad is one box with guidelines, in which to write a sample.
 import browser
-import ./double_click { Click, is_second_click }
+import ./double_click { Presses }
 import ./hand {
   BoxIndex, Sample, Spot, Stroke, ascender_line, box_bottom, box_top, box_width, descender_line,
   waist_line,
 }
 import ./paths { curve_path }
 import ./shape { Shape, smoothed }
-import ./tracing { Pointers, Tool, spot_at }
+import ./tracing { Tool, spot_at }
 
-pub view Pad(
-  sample: Sample,
-  box: BoxIndex,
-  opened_by: Click?,
-  edit pointers: Pointers,
-  on.stroke: Stroke,
-) {
+pub view Pad(sample: Sample, box: BoxIndex, edit presses: Presses, on.stroke: Stroke) {
+  // The stroke begins when this event reaches the lesson.
   fn press(event: PointerEvent) {
     if event.button == 0 and is_inside(event) {
-      is_second = is_second_click(event, opened_by)
-      @pointers.press(event.id, tool_of(event), box, spot_under(event), is_second_click: is_second)
+      @presses.land(event.id, tool_of(event), box, spot_under(event))
     }
   }
 
   fn lift(event: PointerEvent) {
-    if @pointers.lift(event.id, spot_under(event)) is some(stroke) { on.stroke(stroke) }
+    if @presses.lift(event.id, spot_under(event)) is some(stroke) { on.stroke(stroke) }
   }
 
   <svg
@@ -33,17 +27,17 @@ pub view Pad(
     role="img"
     aria-label="Sample {box + 1}"
     on.pointerdown={press(event)}
-    on.pointermove={for spot in spots_passed(event) { @pointers.drag(event.id, spot) }}
+    on.pointermove={for spot in spots_passed(event) { @presses.drag(event.id, spot) }}
     on.pointerup={lift(event)}
-    on.pointercancel={if @pointers.tracing?.pointer == event.id { @pointers.drop_stroke() }}
+    on.pointercancel={if @presses.pointers.tracing?.pointer == event.id { @presses.drop_stroke() }}
     // A browser gives a broad touch to the nearest thing that hears clicks. Without this, that
     // would be a button, even if the touch's middle is in the box.
     on.mount={element.on_click(_ => {})}
   >
     <Guidelines/>
     <Followed letter={Shape.of(sample)}/>
-    if @pointers.tracing is some(held) and held.box == box and not held.is_second_click {
-      <path class="line wet" d={curve_path([smoothed(held.spots)])}/>
+    if @presses.wet_stroke(box) is some(spots) {
+      <path class="line wet" d={curve_path([smoothed(spots)])}/>
     }
   </svg>
 }

@@ -1,3 +1,5 @@
+import ./tracing { Pointers }
+
 test "a palm leaves no mark after a pen's stroke, though a finger writes after a mouse's" {
   is_pen = each(true, false)
   spot = Spot { x: 150, y: 0 }

@@ -4,19 +4,9 @@ import ./hand { BoxIndex, Spot, Stroke, box_bottom, box_top, box_width }
 // Smaller moves than this are mostly jitter, and would use up storage.
 const smallest_move = 9
 
-// A click can slip by less than this, and still not be a line.
-const shortest_line = 25
-
 pub type Tool = finger | stylus | mouse
 
-pub data Tracing {
-  pointer: Int,
-  tool: Tool,
-  box: BoxIndex,
-  spots: Stroke,
-  // So far it's only the second half of the double-click that opened the lesson.
-  is_second_click: Bool = false,
-}
+pub data Tracing { pointer: Int, tool: Tool, box: BoxIndex, spots: Stroke }
 
 // Which pointer is writing. A lesson's boxes share one of these, since a palm often rests on the
 // box beside the stylus.
@@ -27,27 +17,37 @@ pub type Pointers { pub readonly tracing: Tracing? = none, pub readonly has_styl
 pub fn Pointers.new() -> Pointers { Pointers {} }
 
 // A second finger is ignored, but a stylus takes over from a resting palm.
-pub fn Pointers.press(
-  edit self,
-  pointer: Int,
-  tool: Tool,
-  box: BoxIndex,
-  spot: Spot,
-  is_second_click: Bool = false,
-) {
-  claim @has_stylus == (old @has_stylus or (tool == :stylus and not is_second_click))
+pub fn Pointers.admits(self, tool: Tool) -> Bool {
+  tool != :finger or (@tracing is none and not @has_stylus)
+}
+
+pub fn Pointers.press(edit self, pointer: Int, tool: Tool, box: BoxIndex, spot: Spot) {
+  claim @has_stylus == (old @has_stylus or tool == :stylus)
 
   // After a stylus, a finger changes nothing.
   claim if tool == :finger and @has_stylus { identical(self, old self) }
 
   // A stylus or a mouse always writes, and so does a first finger when there's no stylus.
   claim if tool != :finger or (old @tracing is none and not @has_stylus) {
-    @tracing == Tracing { pointer, tool, box, spots: [spot], is_second_click }
+    @tracing == Tracing { pointer, tool, box, spots: [spot] }
   }
 
-  if tool == :stylus and not is_second_click { @has_stylus = true }
-  if tool == :finger and (@has_stylus or @tracing is not none) { return }
-  @tracing = Tracing { pointer, tool, box, spots: [spot], is_second_click }
+  if not @admits(tool) { return }
+  @begin_stroke(pointer, tool, box, spot)
+  @remember(tool)
+}
+
+pub fn Pointers.begin_stroke(edit self, pointer: Int, tool: Tool, box: BoxIndex, spot: Spot) {
+  proved require @admits(tool)
+
+  @tracing = Tracing { pointer, tool, box, spots: [spot] }
+}
+
+// A stylus shuts out fingers from now on.
+pub fn Pointers.remember(edit self, tool: Tool) {
+  proved require tool != :stylus or @tracing?.tool != :finger
+
+  if tool == :stylus { @has_stylus = true }
 }
 
 pub fn Pointers.drag(edit self, pointer: Int, spot: Spot) {
@@ -58,19 +58,11 @@ pub fn Pointers.drag(edit self, pointer: Int, spot: Spot) {
 
 // Gives the finished stroke, if this is the pointer that was writing.
 pub fn Pointers.lift(edit self, pointer: Int, spot: Spot) -> Stroke? {
-  claim @has_stylus == (old @has_stylus or (result is not none and (old @tracing)?.tool == :stylus))
-
-  // Only a second click that has stayed in its place leaves no mark.
-  claim (result is not none)
-    == (old @tracing is some(held)
-      and held.pointer == pointer
-      and (not held.is_second_click or distance_squared(held.spots[0], spot) >= 25 * 25))
+  claim @has_stylus == old @has_stylus
+  claim (result is not none) == ((old @tracing)?.pointer == pointer)
 
   if @tracing?.pointer != pointer { return none }
-  held = try @tracing.take()
-  if held.stays_a_click(spot) { return none }
-  if held.tool == :stylus { @has_stylus = true }
-  held.lift_at(spot)
+  (try @tracing.take()).lift_at(spot)
 }
 
 pub fn Pointers.drop_stroke(edit self) {
@@ -80,7 +72,6 @@ pub fn Pointers.drop_stroke(edit self) {
 }
 
 fn Tracing.move_to(edit self, spot: Spot) {
-  @is_second_click = @stays_a_click(spot)
   if @is_away_from(spot, smallest_move) { @spots.push(spot) }
 }
 
@@ -89,15 +80,11 @@ fn Tracing.lift_at(self, spot: Spot) -> Stroke {
   if @is_away_from(spot, 3) { @spots + [spot] } else { @spots }
 }
 
-fn Tracing.stays_a_click(self, spot: Spot) -> Bool {
-  @is_second_click and distance_squared(@spots[0], spot) < shortest_line * shortest_line
-}
-
 fn Tracing.is_away_from(self, spot: Spot, distance: Int) -> Bool {
   distance_squared(@spots[@spots.size - 1], spot) >= distance * distance
 }
 
-fn distance_squared(a: Spot, b: Spot) -> Int { (a.x - b.x).pow(2) + (a.y - b.y).pow(2) }
+pub fn distance_squared(a: Spot, b: Spot) -> Int { (a.x - b.x).pow(2) + (a.y - b.y).pow(2) }
 
 // The spot under a pointer, in a box that's shown `width` pixels wide. It stops at the box's edges.
 pub fn spot_at(x: F64, y: F64, width: F64) -> Spot {

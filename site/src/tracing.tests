@@ -17,15 +17,3 @@ test "a palm that lands and lifts between a stylus's strokes leaves no mark" {
   pointers.press(2, :finger, 1, spot)
   expect pointers.lift(2, spot) is none
 }
-
-test "a stylus's second tap leaves no mark and shuts out no finger, unless it goes on to write" {
-  (start, slip, far) = (Spot { x: 150, y: 0 }, Spot { x: 160, y: 0 }, Spot { x: 200, y: 0 })
-  writes = each(true, false)
-  var pointers = Pointers()
-  pointers.press(1, :stylus, 0, start, is_second_click: true)
-  pointers.drag(1, slip)
-  if writes { pointers.drag(1, far) }
-  expect pointers.lift(1, start) == if writes { [start, slip, far, start] } else { none }
-  pointers.press(2, :finger, 1, start)
-  expect (pointers.lift(2, start) is none) == writes
-}
