@@ -1,5 +1,6 @@
 // A guest list is a line of column names, and then a line of cells for each card.
 import unicode
+import ./spelling
 import ./symbols { has_ink }
 
 const cell_ends = ascii_set("\t\n")
@@ -90,4 +91,4 @@ fn is_same_name(heading: Str, name: Str) -> Bool {
   not heading.is_empty() and name_key(heading) == name_key(name)
 }
 
-fn name_key(name: Str) -> Text { unicode.name_key(symbols.seen_in(name).join("")) }
+fn name_key(name: Str) -> Text { unicode.name_key(spelling.seen_in(name).join("")) }

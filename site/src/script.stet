@@ -1,23 +1,16 @@
 // A script says which sample stands for each character of a message.
 import random
 import ./hand { Hand, Sample }
-import ./symbols { has_stray, needs_ink, plain }
+import ./spelling
+import ./symbols { needs_ink }
 
 // `choice` is the sample's place among those of its symbol. A blank's sample has no strokes.
 pub data Pick { symbol: Text, choice: Int = 0, sample: Sample = Sample {} }
 
-// The characters that a reader would see in a message. Each is spelled plainly, unless the hand
-// only has it under another spelling.
+// The characters that a reader would see in a message, each spelled as the hand has it.
 pub fn characters(hand: Hand, message: Str) -> List<Text> {
-  var keys = Map<Text, Text>()
-  for key in hand.sheets.keys() {
-    if not needs_ink(key) or not hand.knows(key) or hand.knows(plain(key)) { continue }
-
-    // Older builds asked again for a character with a stray after it, but went on using the other.
-    if not (has_stray(key) and keys.has(plain(key))) { keys[plain(key)] = key }
-  }
-
-  symbols.seen_in(message).map(symbol => keys.get(symbol) else symbol)
+  stand_ins = spelling.stand_ins(hand)
+  spelling.seen_in(message).map(symbol => stand_ins.get(symbol) else symbol)
 }
 
 // The symbols that have to be asked for, each once, in the order that they were typed.

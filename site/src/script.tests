@@ -1,5 +1,4 @@
-import unicode
-import ./fixtures { babble, hand_of, jumble, scribbled_hand, sheet_of, slash, starring, stroke }
+import ./fixtures { babble, hand_of, scribbled_hand, sheet_of, slash, starring, stroke }
 
 fn choices(hand: Hand, message: Str, variety: F64) -> List<Int>? {
   picks = try pick_samples(hand, symbols.split(message), variety, 7)
@@ -9,76 +8,6 @@ fn choices(hand: Hand, message: Str, variety: F64) -> List<Int>? {
 test "what's missing is asked for once, in the order that it was typed" {
   expect missing(hand_of("el"), symbols.split("oh, Hello\n")) == ["o", "h", ",", "H"]
   expect choices(hand_of("el"), "hello", 0.0) is none
-}
-
-test "a sample under a character's plain spelling is used ahead of one under another" {
-  var hand = hand_of("")
-  _ = hand.add("e\u{301}", slash(60))
-  expect characters(hand, "é e\u{301}") == ["e\u{301}", " ", "e\u{301}"]
-  _ = hand.add("é", slash(80))
-  expect characters(hand, "é e\u{301}") == ["é", " ", "é"]
-}
-
-test "a sample that was written for a character and an unseen one serves, but displaces no other" {
-  var hand = hand_of("")
-  keys: List<Text> = each(["❤\u{fe0f}", "❤\u{fe00}"], ["❤\u{fe00}", "❤\u{fe0f}"])
-  for key in keys + ["ñ\u{34f}"] { _ = hand.add(key, slash(60)) }
-  expect characters(hand, "❤ñ") == ["❤\u{fe0f}", "ñ\u{34f}"]
-}
-
-test "a message with nothing unseen in it is taken exactly as it's typed" (seed: u16) {
-  message = "{jumble(seed, 50)}\n\t "
-  expect characters(hand_of("abc"), message).join("") == message
-}
-
-// Every character that Unicode says is unseen, and some control characters.
-fn all_unseen() -> List<Char> {
-  var unseen: List<Char> = ['\u{0}', '\u{7}', '\u{7f}']
-  for code in 0..0xe1000 {
-    if Char.of(code) is some(character) and unicode.is_default_ignorable(character) {
-      unseen.push(character)
-    }
-  }
-
-  unseen
-}
-
-test "no unseen character changes what's written, wherever it is among letters and accents" {
-  set_time_limit(120s)
-  pieces: List<Text> = ["a", "b", " ", "e", "\u{323}", "\u{302}", "\n", "\u{301}", "字", "1", "❤"]
-  expected: List<Text> = ["a", "b", " ", "ệ", "\n", "\u{301}", "字", "1", "❤"]
-  for unseen in all_unseen() {
-    expect characters(Hand(), "{unseen}{pieces.join("{unseen}")}{unseen}{unseen}") == expected
-  }
-}
-
-test "no unseen character changes the flag or the emoji that it follows" {
-  set_time_limit(120s)
-  scotland = "🏴\u{e0067}\u{e0062}\u{e0073}\u{e0063}\u{e0074}\u{e007f}"
-  symbols: List<Text> = ["🇫🇷", scotland, "🏴", "🏳\u{fe0f}\u{200d}🌈", "1\u{fe0f}\u{20e3}"]
-  for unseen in all_unseen() {
-    expect characters(Hand(), symbols.map(it => "{it}{unseen}").join(" ")).filter(needs_ink)
-      == symbols
-  }
-}
-
-// A sample is kept under its character's spelling, so these have to stay the same.
-test "flags, joined emoji and joined letters are each one character, spelled as they're typed" {
-  typed: List<Text> = [
-    "🇫🇷",
-    "🏴\u{e0067}\u{e0062}\u{e0073}\u{e0063}\u{e0074}\u{e007f}",
-    "🏴\u{e0067}\u{e0062}\u{e0077}\u{e006c}\u{e0073}\u{e007f}",
-    "👩🏽\u{200d}👧\u{200d}👦",
-    "🏳\u{fe0f}\u{200d}🌈",
-    "1\u{fe0f}\u{20e3}",
-    "क्\u{200d}ष",
-    "র\u{200d}\u{09cd}য",
-  ]
-  expect missing(Hand(), characters(Hand(), typed.join(""))) == typed
-}
-
-test "letters and emoji that an unseen character keeps apart stay apart" {
-  expect characters(Hand(), "क्\u{200c}ष 🇫\u{200b}🇷") == ["क्", "ष", " ", "🇫", "🇷"]
 }
 
 test "with no variety, only a doubled letter leaves the first sample" {

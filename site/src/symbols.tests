@@ -28,26 +28,9 @@ test "whatever a note may ask for is writable" (message: Text) {
   for symbol in split(message) { expect is_writable(symbol) == needs_ink(symbol) }
 }
 
-test "a symbol's plain spelling is the same kind of symbol" (message: Text) {
-  for symbol in split(message).filter(takes_room) {
-    expect is_writable(plain(symbol)) == needs_ink(symbol)
-    expect is_line_break(plain(symbol)) == is_line_break(symbol) and takes_room(plain(symbol))
-  }
-}
-
-test "a Korean syllable with a blank for its vowel stays one character" {
-  expect is_writable(plain("\u{1100}\u{1160}\u{11a8}"))
-}
-
 test "only unseen characters take no room" {
   expect takes_room(each("a", " ", "\t", "\n", "\r\n", "\u{a0}", "\u{3000}"))
   expect not takes_room(each("\u{ad}", "\u{200b}", "\u{feff}", "\u{7}"))
-}
-
-test "spelling plainly keeps different characters apart" {
-  scotland = "🏴\u{e0067}\u{e0062}\u{e0073}\u{e0063}\u{e0074}\u{e007f}"
-  symbol = each("e", "E", "é", "²", "ﬁ", "’", "👩‍👧", "1\u{fe0f}\u{20e3}", scotland)
-  expect plain(symbol) == symbol
 }
 
 const right_to_left_scripts = """
