@@ -56,15 +56,15 @@ action restore(file: File) {
     else return toasts.show("That file couldn’t be read as a backup of a hand.", kind: :error)
 
   added = copybook.absorb(hand)
-  var strays = 0, crowded_out = 0
+  var unwritable = 0, crowded_out = 0
   for key in hand.sheets.keys() {
     left_out = hand.samples(key).count(sample => not copybook.own.samples(key).has(sample))
-    if is_writable(key) { crowded_out += left_out } else { strays += hand.samples(key).size }
+    if is_writable(key) { crowded_out += left_out } else { unwritable += hand.samples(key).size }
   }
 
   if added > 0 {
     toasts.show("Added {added.with_noun("sample", "samples")}.", kind: :success)
-  } else if strays + crowded_out > 0 {
+  } else if unwritable + crowded_out > 0 {
     toasts.show("Nothing was added.")
   } else {
     toasts.show("Nothing was added. You have those samples already.")
@@ -75,8 +75,8 @@ action restore(file: File) {
     toasts.show("Left out {count} whose boxes are full.", kind: :warning)
   }
 
-  if strays > 0 {
-    count = strays.with_noun("sample that wasn’t", "samples that weren’t")
+  if unwritable > 0 {
+    count = unwritable.with_noun("sample that wasn’t", "samples that weren’t")
     toasts.show("Left out {count} of one visible character.", kind: :warning)
   }
 }

@@ -38,7 +38,7 @@ pub view Holdup() {
       some(:ambiguous_name(name)) => <Slip title="Which one?">
         <p>"More than one column is named “" <bdi>{name}</bdi> "”."</p>
       </Slip>
-      some(:stray_text) => <Slip title="This line has too much to say.">
+      some(:extra_text) => <Slip title="This line has too much to say.">
         <p>"It has text beyond the last column."</p>
       </Slip>
       some(:empty_cell(column)) => <Slip title="That would leave a gap.">

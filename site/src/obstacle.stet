@@ -18,7 +18,7 @@ pub type Obstacle =
   | too_many_cards(extra: Int)
   | unknown_name(name: Text)
   | ambiguous_name(name: Text)
-  | stray_text
+  | extra_text
   | empty_cell(column: Text)
 
 // If a message has several, this is the one to deal with first.

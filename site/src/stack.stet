@@ -46,7 +46,7 @@ pub fn Stack.obstacle(self, hand: Hand, card: Size) -> Obstacle? {
     none => {
       line = @list.lines[card]
       if line.size > @list.columns.size {
-        result == some(:stray_text)
+        result == some(:extra_text)
       } else if @form.fields.any(field => field.cell(line).is_empty()) {
         any field in @form.fields {
           field.cell(line).is_empty()
@@ -62,7 +62,7 @@ pub fn Stack.obstacle(self, hand: Hand, card: Size) -> Obstacle? {
   if @refusal() is some(reason) { return reason }
 
   line = @list.lines[card]
-  if line.size > @list.columns.size { return :stray_text }
+  if line.size > @list.columns.size { return :extra_text }
   if @form.fields.first_where(field => field.cell(line).is_empty()) is some(field) {
     return :empty_cell(@list.columns[field.columns[0]])
   }

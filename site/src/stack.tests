@@ -23,14 +23,14 @@ test "the first name that doesn't pick out one column holds them all up" {
   expect obstacles_to(`{}`, list) == List.filled(2, some(:unknown_name("")))
 
   // Columns that the message doesn't use may share a name.
-  expect obstacles_to(`{gift}`, list) == [none, some(:stray_text)]
+  expect obstacles_to(`{gift}`, list) == [none, some(:extra_text)]
 }
 
-test "stray text comes before an empty cell, and that before a single note's reasons" {
+test "extra text comes before an empty cell, and that before a single note's reasons" {
   long = "a".repeat(400)
   list = ["A|B|C|", "{long}|||x", "{long}", "||c", "{long}|ב", "a|ב", "a|é", "a|b"]
   expect obstacles_to(`{b}{a}`, list) == [
-    some(:stray_text),
+    some(:extra_text),
     some(:empty_cell("B")),
     some(:empty_cell("B")),
     some(:too_long(1)),
