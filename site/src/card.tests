@@ -1,16 +1,14 @@
 import test_tabs { BrowserTab, css, open_tab }
 import ./edith { ediths_hand }
-import ./manner { Humanity, Manner }
-import ./note { compose }
+import ./fixtures { note_of }
+import ./manner { Humanity }
 import ./reading { has_part, path_of, points_of, written }
-import ./symbols
 
 with test_tabs
 
 // Each letter and each join of the note is on the card, point for point, and there's nothing else.
 fn expect_card_shows(tab: BrowserTab, message: Str, humanity: Humanity) {
-  note = compose(ediths_hand, symbols.split(message), Manner.at(humanity), 1)
-    else panic("a sample is missing")
+  note = note_of(ediths_hand, message, humanity)
   expect written(tab) == message
   var joins = 0
   for place, letter in note.letters {

@@ -1,11 +1,14 @@
-// These are small samples and hands for the other tests to use.
+// These are small samples, hands and notes for the other tests to use.
 import random
 import ./crossing { Point, Trail }
 import ./curve { Vector }
 import ./edith { ediths_hand }
 import ./hand { BoxIndex, Hand, Sample, Sheet, Spot, Stroke, box_bottom, box_top, box_width }
-import ./ink { to_vector }
+import ./ink { Ink, to_vector }
+import ./manner { Humanity, Manner, best_behavior }
+import ./note { Note, compose }
 import ./shape { Bounds }
+import ./symbols
 
 pub fn stroke(places: [(Int, Int)]) -> Stroke { places.map(((x, y)) => Spot { x, y }) }
 
@@ -37,6 +40,16 @@ pub fn sheet_of(boxes: [Sample]) -> Sheet {
 pub fn starring(take hand: Hand, symbol: Str, box: BoxIndex) -> Hand {
   hand.sheets[symbol].toggle_star(box)
   hand
+}
+
+// The note for a message that has all its samples. The page's first sitting has the seed 1.
+pub fn note_of(
+  hand: Hand,
+  message: Str,
+  humanity: Humanity = best_behavior,
+  seed: Int = 1,
+) -> Note {
+  compose(hand, symbols.split(message), Manner.at(humanity), seed) else panic("a sample is missing")
 }
 
 pub fn trail(places: [(Int, Int)]) -> Trail { places.map(((x, y)) => Point { x, y }) }
@@ -107,6 +120,8 @@ pub fn distance(place: Vector, lines: [Trail]) -> F64 {
 
   nearest
 }
+
+pub fn bounds(ink: Ink) -> Bounds { Bounds.of(ink.strokes.map(it => it.map(to_vector))) }
 
 pub fn gap(a: Bounds, b: Bounds) -> F64 {
   max(max(a.left - b.right, b.left - a.right), max(a.top - b.bottom, b.top - a.bottom))

@@ -2,13 +2,11 @@ import codec
 import sha256
 import test_tabs { BrowserTab, css, open_tab, wait }
 import ./edith { ediths_hand }
-import ./manner { Manner }
-import ./note { compose }
+import ./fixtures { note_of }
 import ./paths { line_path }
 import ./reading {
   ink_of, place_of, saved_pages, set_list, set_stack, shown_lines, written, written_so_far,
 }
-import ./symbols
 
 with test_tabs
 
@@ -143,7 +141,7 @@ test "with no cards, braces are ordinary and a note has the ink that it always h
   set_stack(tab, `Dear {name}`, [each("", "Name")])
   expect tab.texts(css(".wanted li")) == [`{`, `}`] and place_of(tab).is_empty()
   tab.type("Your message", "Dear Ann")
-  note = compose(ediths_hand, symbols.split("Dear Ann"), Manner.at(62), 1) else panic("it has none")
+  note = note_of(ediths_hand, "Dear Ann", 62)
   expect ink_of(tab) == note.letters.map(letter => line_path(letter.ink.strokes))
 }
 
@@ -173,7 +171,7 @@ test "a draft from before there were lists still opens" {
   tab = open_tab("/")
   tab.store(:local, "draft", `{"message":"Hi","humanity":70,"writer":"edith","seed":4}`)
   tab.reload()
-  note = compose(ediths_hand, ["H", "i"], Manner.at(70), 4) else panic("it has none")
+  note = note_of(ediths_hand, "Hi", 70, seed: 4)
   expect ink_of(tab) == note.letters.map(letter => line_path(letter.ink.strokes))
 }
 

@@ -1,6 +1,6 @@
 import ./crossing { is_clear }
 import ./edith { ediths_hand }
-import ./fixtures { babble, distance, gap, jumble, scribbled_hand, stroke }
+import ./fixtures { babble, bounds, distance, gap, jumble, scribbled_hand, stroke }
 import ./hand { Hand, Sample }
 import ./ink { to_vector }
 import ./manner { Humanity, best_behavior }
@@ -16,8 +16,6 @@ fn place(hand: Hand, message: Str, humanity: Humanity, seed: Int) -> (List<Pick>
     else panic("a sample is missing")
   (picks, lay_out(picks, manner, seed))
 }
-
-fn bounds(ink: Ink) -> Bounds { Bounds.of(ink.strokes.map(it => it.map(to_vector))) }
 
 // Every letter is on the card, and the pen's width away from every other letter, in any row.
 fn expect_apart(hand: Hand, message: Str, humanity: Humanity, seed: Int) {

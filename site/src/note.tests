@@ -1,19 +1,12 @@
 import ./crossing { is_clear }
 import ./curve { Vector }
 import ./edith { ediths_hand }
-import ./fixtures { babble, distance, gap, jumble, scribbled_hand, stroke }
+import ./fixtures { babble, bounds, distance, gap, jumble, note_of, scribbled_hand, stroke }
 import ./hand { Sample }
 import ./ink { to_vector }
 import ./layout { card_height, card_width }
 import ./manner { Humanity, best_behavior }
 import ./shape { Bounds }
-import ./symbols
-
-fn write(hand: Hand, message: Str, humanity: Humanity = best_behavior, seed: Int = 1) -> Note {
-  compose(hand, symbols.split(message), Manner.at(humanity), seed) else panic("a sample is missing")
-}
-
-fn bounds(letter: Letter) -> Bounds { Bounds.of(letter.ink.strokes.map(it => it.map(to_vector))) }
 
 // The message, with a ~ for each join.
 fn joined_up(note: Note) -> Text {
@@ -37,16 +30,16 @@ fn baseline(letter: Letter, scale: F64) -> F64 {
 // All of the ink is on the card, and each letter is to the right of the last or on a later row.
 // In slanted writing, "to the right" is judged along the slant, which carries a high mark forward.
 fn expect_readable(hand: Hand, message: Str, humanity: Humanity, seed: Int = 1) {
-  note = write(hand, message, humanity, seed)
+  note = note_of(hand, message, humanity, seed)
   steepest_slant = if humanity > best_behavior { 0.8 } else { 0.0 }
   inked = note.letters.filter(it => it.pick.sample.is_written())
   var row_start = 0
   for i, letter in inked {
-    box = bounds(letter)
+    box = bounds(letter.ink)
     expect 0.0 < box.left and box.right < F64(card_width)
     expect 0.0 < box.top and box.bottom < F64(card_height)
     if i == 0 { continue }
-    before = bounds(inked[i - 1])
+    before = bounds(inked[i - 1].ink)
     drop = baseline(letter, note.scale) - baseline(inked[i - 1], note.scale)
     lean = steepest_slant * (box.top + box.bottom - before.top - before.bottom).abs()
     is_farther_right = box.left + box.right + lean > before.left + before.right
@@ -60,17 +53,17 @@ fn expect_readable(hand: Hand, message: Str, humanity: Humanity, seed: Int = 1) 
 }
 
 test "only small letters within a word are joined" {
-  expect joined_up(write(ediths_hand, "in iPl i1n.")) == "i~n iPl i1n."
+  expect joined_up(note_of(ediths_hand, "in iPl i1n.")) == "i~n iPl i1n."
 }
 
 test "joins begin once the dial is past 12" {
   humanity = each(0..=100)
   expect Manner.at(humanity).joins_up() == (humanity > 12)
-  expect joined_up(write(ediths_hand, "in", humanity)) == if humanity > 12 { "i~n" } else { "in" }
+  expect joined_up(note_of(ediths_hand, "in", humanity)) == if humanity > 12 { "i~n" } else { "in" }
 }
 
 test "a join doesn't run through the tip of a t's crossbar" {
-  note = write(ediths_hand, each("bt", "ot", "vt"), 13)
+  note = note_of(ediths_hand, each("bt", "ot", "vt"), 13)
   t = note.letters[1]
   joins = t.trails().filter(line => not t.ink.strokes.has(line))
   expect t.ink.strokes[1].all(point => distance(to_vector(point), joins) > nib_width(note.scale))
@@ -78,7 +71,7 @@ test "a join doesn't run through the tip of a t's crossbar" {
 
 test "a join doesn't arch through a letter in the row above" {
   (humanity, seed) = each((62, 9), (100, 47))
-  note = write(scribbled_hand(seed), babble(seed, 60), humanity, seed)
+  note = note_of(scribbled_hand(seed), babble(seed, 60), humanity, seed)
   for letter in note.letters {
     :joined(line) = letter.link else continue
     expect note.letters.all(other => is_clear(line, other.ink.strokes))
@@ -100,7 +93,7 @@ fn expect_stays_clear(line: Trail, letter: Letter, nib: F64) {
 }
 
 fn is_near(line: Trail, letter: Letter, nib: F64) -> Bool {
-  gap(Bounds.of([line.map(to_vector)]), bounds(letter)) <= nib
+  gap(Bounds.of([line.map(to_vector)]), bounds(letter.ink)) <= nib
 }
 
 fn expect_clean_joins(note: Note) {
@@ -119,19 +112,19 @@ test "a join's ink only touches Edith's letters where it flows out of one and in
   seed: u16,
 ) {
   set_time_limit(120s)
-  expect_clean_joins(write(ediths_hand, jumble(seed, 60), humanity, seed))
+  expect_clean_joins(note_of(ediths_hand, jumble(seed, 60), humanity, seed))
 }
 
 test "nor does it touch a scribble anywhere else" (humanity: Humanity, seed: u16) {
   set_time_limit(120s)
-  expect_clean_joins(write(scribbled_hand(seed), babble(seed, 30), humanity, seed))
+  expect_clean_joins(note_of(scribbled_hand(seed), babble(seed, 30), humanity, seed))
 }
 
 test "a robot joins nothing, and keeps its columns straight" {
-  note = write(ediths_hand, "mini\nimmn", humanity: 0)
+  note = note_of(ediths_hand, "mini\nimmn", humanity: 0)
   expect joined_up(note) == "mini\nimmn"
   column = each(0..4)
-  (above, below) = (bounds(note.letters[column]), bounds(note.letters[column + 5]))
+  (above, below) = (bounds(note.letters[column].ink), bounds(note.letters[column + 5].ink))
   expect (above.left + above.right).is_near(below.left + below.right, 2.0)
 }
 
@@ -141,7 +134,8 @@ test "a long word, many lines or no words at all still fit the card" {
 }
 
 test "blank lines before a message don't shrink it" {
-  expect write(ediths_hand, "\n".repeat(12) + "Hello").scale == write(ediths_hand, "Hello").scale
+  expect note_of(ediths_hand, "\n".repeat(12) + "Hello").scale
+    == note_of(ediths_hand, "Hello").scale
 }
 
 test "blank lines around any message make no difference to its ink" (
@@ -151,10 +145,10 @@ test "blank lines around any message make no difference to its ink" (
 ) {
   set_time_limit(120s)
   message = jumble(seed, 30)
-  plain = write(ediths_hand, message, 0)
-  padded = write(ediths_hand, "\n".repeat(before) + message + "\n".repeat(after), 0)
+  plain = note_of(ediths_hand, message, 0)
+  padded = note_of(ediths_hand, "\n".repeat(before) + message + "\n".repeat(after), 0)
   for i, letter in plain.letters {
-    (wanted, found) = (bounds(letter), bounds(padded.letters[Int(before) + i]))
+    (wanted, found) = (bounds(letter.ink), bounds(padded.letters[Int(before) + i].ink))
     expect found.left.is_near(wanted.left, 1.0) and found.top.is_near(wanted.top, 1.0)
   }
 }
@@ -193,7 +187,7 @@ test "samples that fill their whole boxes stay on the card" {
     each("o\no\no", "ooo\n".repeat(4), "o".repeat(36), "oooo ".repeat(5), "oo o ".repeat(30))
   for seed in 0..6 {
     box = Bounds.of(
-      write(hand, message, 100, seed).letters
+      note_of(hand, message, 100, seed).letters
         .flat_map(it => it.trails())
         .map(it => it.map(to_vector))
     )
@@ -206,11 +200,11 @@ test "printed stems join where they're short, but a doubled l isn't made into an
   var hand = Hand()
   _ = hand.add("l", Sample { strokes: [stroke([(150, -190), (150, 0)])] })
   _ = hand.add("i", Sample { strokes: [stroke([(150, -100), (150, 0)]), stroke([(150, -150)])] })
-  expect joined_up(write(hand, "illi")) == "ill~i"
+  expect joined_up(note_of(hand, "illi")) == "ill~i"
 }
 
 test "on best behavior, each letter is its own sample, moved and scaled" {
-  note = write(ediths_hand, "Quick, little fox!")
+  note = note_of(ediths_hand, "Quick, little fox!")
   for letter in note.letters {
     (some(spots), some(points)) =
       (letter.pick.sample.strokes.first(), letter.ink.strokes.first()) else continue
@@ -225,7 +219,7 @@ test "on best behavior, each letter is its own sample, moved and scaled" {
 }
 
 fn first_row_size(note: Note) -> Int {
-  lefts = note.letters.filter(it => it.pick.sample.is_written()).map(it => bounds(it).left)
+  lefts = note.letters.filter(it => it.pick.sample.is_written()).map(it => bounds(it.ink).left)
   for i in 1..lefts.size {
     if lefts[i] < lefts[i - 1] { return i }
   }
@@ -235,9 +229,9 @@ fn first_row_size(note: Note) -> Int {
 
 test "a hopeless hand crams more into a row, and is flatter by the end of the note" {
   message = "n ".repeat(120)
-  (neat, hopeless) = (write(ediths_hand, message), write(ediths_hand, message, 100))
+  (neat, hopeless) = (note_of(ediths_hand, message), note_of(ediths_hand, message, 100))
   expect first_row_size(hopeless) > first_row_size(neat)
-  heights = hopeless.letters.map(it => bounds(it).height().to_int_clamped())
+  heights = hopeless.letters.map(it => bounds(it.ink).height().to_int_clamped())
   expect heights[200..].sum() * 100 < heights[..40].sum() * 85
 }
 
@@ -245,8 +239,8 @@ test "a space is wider than the gaps within a word, and a line break starts a ro
   humanity: Humanity,
   seed: u8,
 ) {
-  note = write(ediths_hand, "nn nn\nn", humanity, seed)
-  boxes = note.letters.map(bounds)
+  note = note_of(ediths_hand, "nn nn\nn", humanity, seed)
+  boxes = note.letters.map(it => bounds(it.ink))
   within = max(boxes[1].left - boxes[0].right, boxes[4].left - boxes[3].right)
   expect boxes[3].left - boxes[1].right > within + 30.0 * note.scale
   expect boxes[6].top > boxes[0].bottom and boxes[6].left < boxes[1].left
@@ -255,16 +249,16 @@ test "a space is wider than the gaps within a word, and a line break starts a ro
 test "a space between two printed stems is plainly wider than the gap in a doubled l" {
   var hand = Hand()
   _ = hand.add("l", Sample { strokes: [stroke([(150, -190), (150, 0)])] })
-  note = write(hand, "ll l")
-  lefts = note.letters.map(letter => bounds(letter).left / note.scale)
+  note = note_of(hand, "ll l")
+  lefts = note.letters.map(letter => bounds(letter.ink).left / note.scale)
   expect lefts[3] - lefts[1] > lefts[1] - lefts[0] + 50.0
 }
 
 test "wide letters don't spill into a space while they're half stiff" {
   var hand = Hand()
   _ = hand.add("z", Sample { strokes: [stroke([(0, -100), (360, -100), (0, 0), (360, 0)])] })
-  note = write(hand, "z z", each(0..25))
-  expect bounds(note.letters[2]).left - bounds(note.letters[0]).right > 85.0 * note.scale
+  note = note_of(hand, "z z", each(0..25))
+  expect bounds(note.letters[2].ink).left - bounds(note.letters[0].ink).right > 85.0 * note.scale
 }
 
 test "a space sets any two letters plainly farther apart" (humanity: Humanity, seed: u16) {
@@ -272,8 +266,9 @@ test "a space sets any two letters plainly farther apart" (humanity: Humanity, s
   var hand = Hand()
   for symbol in ["a", "b"] { _ = hand.add(symbol, scribbles.samples(symbol)[0]) }
   gaps = ["aa", "a a", "ab", "a b"].map(message => {
-    note = write(hand, message, humanity, seed)
-    (bounds(note.letters[message.size - 1]).left - bounds(note.letters[0]).right) / note.scale
+    note = note_of(hand, message, humanity, seed)
+    (bounds(note.letters[message.size - 1].ink).left - bounds(note.letters[0].ink).right)
+      / note.scale
   })
 
   // Drift gives the second letter another slant and size when it's farther along.
@@ -284,7 +279,7 @@ test "a space sets any two letters plainly farther apart" (humanity: Humanity, s
 test "turning the dial brings in a letter's other samples" {
   message = "an ".repeat(30)
   others = [0, best_behavior, 100].map(humanity => {
-    write(ediths_hand, message, humanity).letters.count(letter => letter.pick.choice != 0)
+    note_of(ediths_hand, message, humanity).letters.count(letter => letter.pick.choice != 0)
   })
 
   expect others[0] == 0 and 0 < others[1] < others[2]

@@ -1,14 +1,9 @@
 import ./edith { ediths_hand }
-import ./manner { Manner }
-import ./note { compose }
+import ./fixtures { note_of }
 import ./symbols { split }
 
-fn note_of(message: Str) -> Note {
-  compose(ediths_hand, split(message), Manner.at(30), 1) else panic("a sample is missing")
-}
-
 test "the pen only ever lays down the start of the next letter's own ink" {
-  written = note_of("in it ")
+  written = note_of(ediths_hand, "in it ", 30)
   var progress = Progress {}, hops = 0
   while progress.glimpse(written) is some(glimpse) {
     whole = written.letters[progress.done].trails()
@@ -21,7 +16,7 @@ test "the pen only ever lays down the start of the next letter's own ink" {
 }
 
 test "one long frame gets as far as many short ones" {
-  written = note_of("hello there")
+  written = note_of(ediths_hand, "hello there", 30)
   var slow = Progress {}, quick = Progress {}
   slow.advance(written, 300.0)
   for _ in 0..100 { quick.advance(written, 3.0) }

@@ -1,13 +1,10 @@
 import ./edith { ediths_hand }
-import ./manner { Manner }
-import ./note { compose }
+import ./fixtures { note_of }
 import ./pdf_reader { marks_of, pages_of }
 import ./stationery { Stationery }
-import ./symbols
 
 fn picture_of(message: Str, stationery: Stationery) -> Picture {
-  note = compose(ediths_hand, symbols.split(message), Manner.at(62), 1) else panic("it has no note")
-  Picture.of(note, stationery)
+  Picture.of(note_of(ediths_hand, message, 62), stationery)
 }
 
 test "a page is the paper, the card's lines and its swellings, and ink only has no paper" {

@@ -3,13 +3,10 @@ import test_tabs { css, open_tab, becomes_true }
 import ./crossing { Trail }
 import ./curve { Vector }
 import ./edith { ediths_hand }
-import ./fixtures { slash, starring }
+import ./fixtures { note_of, slash, starring }
 import ./hand { Hand }
 import ./ink { to_vector }
-import ./manner { Manner }
-import ./note { compose }
 import ./pixels { decode_png }
-import ./symbols
 import ./reading { finish, has_part, path_of, set_stack, written_so_far }
 
 with test_tabs
@@ -140,7 +137,7 @@ test "the PNG has ink along every letter and join, and bare paper everywhere els
   expect becomes_true(10s, () => tab.downloads().size == 1)
   image = decode_png(tab.downloads()[0].body)
 
-  note = compose(hand, symbols.split(message), Manner.at(62), 1) else panic("it has no note")
+  note = note_of(hand, message, 62)
   expect note.letters.any(it => it.link is :joined(_))
     and note.letters.any(it => it.link is :blocked(_))
   trails = note.letters.flat_map(letter => letter.trails())
