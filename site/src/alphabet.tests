@@ -1,10 +1,9 @@
-import json
-import test_tabs { BrowserTab, css, open_tab }
+import test_tabs { open_tab }
+import ./driving { store_hand }
 import ./fixtures { hand_of }
+import ./reading { heading_of }
 
 with test_tabs
-
-fn heading_of(tab: BrowserTab) -> List<Text> { tab.texts(css("dialog h2, dialog .place")) }
 
 test "a tile opens its own sheet, among those of its group" {
   (symbol, title, place) = each(
@@ -20,7 +19,7 @@ test "a tile opens its own sheet, among those of its group" {
 
 test "once every small letter has a sample, the alphabet starts again from a" {
   tab = open_tab("/")
-  tab.store(:unsent, "hand", json.encode(hand_of("abcdefghijklmnopqrstuvwxyz")))
+  store_hand(tab, hand_of("abcdefghijklmnopqrstuvwxyz"))
   expect tab.is_visible("z: 1 sample")
   tab.click("Write my alphabet")
   expect heading_of(tab) == ["Write a small a", "1 of 26"]

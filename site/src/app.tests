@@ -1,4 +1,5 @@
 import test_tabs { css, open_tab }
+import ./driving { set_message }
 import ./reading { finish, points_of, written }
 
 with test_tabs
@@ -26,8 +27,7 @@ test "an empty card says what to do" {
 
 test "a message that's too long is refused, and not cut short" {
   tab = open_tab("/")
-  tab.type("Your message", "")
-  tab.paste("Your message", "word ".repeat(80))
+  set_message(tab, "word ".repeat(80))
   finish(tab)
   expect tab.count(css("#note .letter")) == 400
   tab.paste("Your message", "s")

@@ -1,8 +1,8 @@
 import json
 import random
 import test_tabs { BrowserTab, css, open_tab }
+import ./driving { draw, load, store_hand }
 import ./fixtures { hand_of, slash }
-import ./reading { draw, load }
 
 with test_tabs
 
@@ -38,7 +38,7 @@ test "a backup gets a notice for each thing that became of its samples" {
   var backup = hand_of("ab")
   for key in ["a", "hello"] { _ = backup.add(key, slash(1)) }
   tab = open_tab("/")
-  tab.store(:unsent, "hand", json.encode(hand_of("aaa")))
+  store_hand(tab, hand_of("aaa"))
   load(tab, json.encode(backup), "Added 1 sample.")
   expect notices_of(tab) == [
     "Added 1 sample.",
@@ -49,7 +49,7 @@ test "a backup gets a notice for each thing that became of its samples" {
 
 test "a sample that you have already isn't said to be left out, though its boxes are full" {
   tab = open_tab("/")
-  tab.store(:unsent, "hand", json.encode(hand_of("aaa")))
+  store_hand(tab, hand_of("aaa"))
   load(tab, json.encode(hand_of("a")), "Nothing was added.")
   expect notices_of(tab) == ["Nothing was added. You have those samples already."]
 }
@@ -79,7 +79,7 @@ test "each of a backup's samples is yours already, or is counted as added or lef
   }
 
   tab = open_tab("/")
-  tab.store(:unsent, "hand", json.encode(own))
+  store_hand(tab, own)
   load(tab, json.encode(backup), "dded")
   expect figure(tab, "Added", "") == fitting
   expect figure(tab, "Left out", " whose boxes are full") == fresh - fitting

@@ -1,7 +1,8 @@
 import json
-import test_tabs { BrowserTab, becomes_true, css, open_tab, wait }
+import test_tabs { BrowserTab, css, open_tab, wait }
+import ./driving { draw, load, store_hand, store_hand_text, tile }
 import ./fixtures { hand_of, slash }
-import ./reading { draw, written }
+import ./reading { written }
 
 with test_tabs
 
@@ -58,10 +59,8 @@ test "once there's room, trying again or another stroke saves them all" {
 test "a backup that's added while storage is full is warned of too" {
   tab = open_tab("/")
   tab.set_storage_full(true)
-  tab.add_file("hand.json", "application/json", json.encode(hand_of("a")))
-  tab.type(css("input[type=file]"), "hand.json")
-  expect becomes_true(2s, () => tab.is_visible("a: 1 sample"))
-  expect tab.is_visible(warning)
+  load(tab, json.encode(hand_of("a")), "Added 1 sample.")
+  expect tab.is_visible("a: 1 sample") and tab.is_visible(warning)
 }
 
 test "an unsaved sample and another tab's save don't erase each other" {
@@ -69,7 +68,7 @@ test "an unsaved sample and another tab's save don't erase each other" {
   tab = write_past_the_limit()
   tab.click("Close")
   tab.set_storage_full(false)
-  tab.store(:unsent, "hand", json.encode(hand_of("ac")))
+  store_hand(tab, hand_of("ac"))
   tab.click("Try again")
   expect tab.is_visible("b: 1 sample") and tab.is_visible(warning)
   tab.reload()
@@ -80,7 +79,7 @@ const way_out = "If trying again doesn’t work, back them up, reload, and add t
 
 fn write_c_in_another_tab() {
   other = open_tab("/")
-  other.click(css(`[aria-label^="c:"]`))
+  other.click(tile("c"))
   draw(other, 1, [(150, 0)])
   expect not other.is_visible(warning)
 }
@@ -91,9 +90,8 @@ fn take_the_way_out(tab: BrowserTab) {
   tab.click("Back them up")
   backup = tab.downloads()[0].body
   tab.reload()
-  tab.add_file("hand.json", "application/json", backup)
-  tab.type(css("input[type=file]"), "hand.json")
-  expect becomes_true(2s, () => tab.is_visible("Added 1 sample.")) and not tab.is_visible(warning)
+  load(tab, backup, "Added 1 sample.")
+  expect not tab.is_visible(warning)
   tab.reload()
 }
 
@@ -131,7 +129,7 @@ const unreadable = "Your saved samples couldn’t be read."
 
 fn open_with_stored(text: Str) -> BrowserTab {
   tab = open_tab("/")
-  tab.store(:unsent, "hand", text)
+  store_hand_text(tab, text)
   tab.reload()
   tab
 }
@@ -149,9 +147,8 @@ test "however a stored hand is cut short, the page has it all or warns, and keep
   tab = open_with_stored(text)
   expect tab.is_visible("c: 1 sample") == (lost == 0) and tab.is_visible(unreadable) == (lost > 0)
 
-  tab.add_file("hand.json", "application/json", json.encode(hand_of("d")))
-  tab.type(css("input[type=file]"), "hand.json")
-  expect becomes_true(2s, () => tab.is_visible("d: 1 sample")) and not tab.is_visible(unreadable)
+  load(tab, json.encode(hand_of("d")), "Added 1 sample.")
+  expect tab.is_visible("d: 1 sample") and not tab.is_visible(unreadable)
   if lost > 0 { expect tab.stored(:unsent, "hand.unread") == text }
 }
 

@@ -1,7 +1,7 @@
-import json
 import test_tabs { BrowserTab, css, open_blank_tab, open_tab, wait }
+import ./driving { draw, pad, store_hand, tile }
 import ./fixtures { hand_of, starring }
-import ./reading { draw, pad }
+import ./reading { heading_of, ink_in, stored_hand, strokes_in }
 
 with test_tabs
 
@@ -12,12 +12,7 @@ fn click_again(tab: BrowserTab, gap: Duration) {
 }
 
 // How many strokes each of the lesson's boxes has.
-fn strokes_of(tab: BrowserTab) -> List<Int> {
-  [1, 2, 3].map(box => {
-    path = tab.attribute(css(".box:nth-child({box}) .dry"), "d") else ""
-    path.bytes.count(it => it == 'M')
-  })
-}
+fn strokes_of(tab: BrowserTab) -> List<Int> { [1, 2, 3].map(box => strokes_in(ink_in(tab, box))) }
 
 test "a double-click opens a lesson with empty boxes, and the character is still asked for" {
   set_time_limit(120s)
@@ -43,21 +38,19 @@ fn open_full_hand(width: Int, height: Int) -> BrowserTab {
   tab.set_reduced_motion(true)
   tab.set_frame_rate(4)
   tab.visit("/")
-  tab.store(:unsent, "hand", json.encode(hand))
+  store_hand(tab, hand)
   tab
 }
-
-fn tile(symbol: Str) -> Text { css(".tile[aria-label^=\"{symbol}:\"]") }
 
 test "double-clicking a tile at the foot of the page changes no sample or star" {
   set_time_limit(120s)
   tab = open_full_hand(1280, 900)
-  before = tab.stored(:unsent, "hand")
+  before = stored_hand(tab)
   for symbol in ["e", "m", "v"] {
     tab.scroll_by(css(".alphabet"), 0.0, 5000.0)
     tab.click(tile(symbol))
     click_again(tab, 150ms)
-    expect tab.texts(css("dialog h2 b")) == [symbol] and tab.stored(:unsent, "hand") == before
+    expect tab.texts(css("dialog h2 b")) == [symbol] and stored_hand(tab) == before
     tab.press("escape")
     wait(1s)
   }
@@ -116,7 +109,7 @@ fn line_up(tab: BrowserTab, part: Str) -> (Place, Text) {
 test "double-tapping a tile on a phone changes no sample or star" {
   set_time_limit(120s)
   tab = open_full_hand(390, 844)
-  before = tab.stored(:unsent, "hand")
+  before = stored_hand(tab)
   tab.hover(tile("c"))
   tab.scroll_by(tile("c"), 0.0, tab.bounding_box(tile("c")).y - 320.0)
   box = tab.bounding_box(tile("c"))
@@ -126,7 +119,7 @@ test "double-tapping a tile on a phone changes no sample or star" {
   press(tab, :finger, tile("c"), middle)
   wait(150ms)
   press(tab, :finger, css("dialog"), middle)
-  expect tab.texts(css("dialog h2 b")) == ["c"] and tab.stored(:unsent, "hand") == before
+  expect tab.texts(css("dialog h2 b")) == ["c"] and stored_hand(tab) == before
 }
 
 test "a double-click or a double tap on Write my alphabet opens it at a, with empty boxes" {
@@ -142,14 +135,14 @@ test "a double-click or a double tap on Write my alphabet opens it at a, with em
   press(tab, pointer, "Write my alphabet", middle)
   wait(150ms)
   press(tab, pointer, css("dialog"), middle)
-  expect tab.texts(css("dialog h2, dialog .place")) == ["Write a small a", "1 of 26"]
+  expect heading_of(tab) == ["Write a small a", "1 of 26"]
   expect strokes_of(tab) == [0, 0, 0]
 }
 
 test "a second click or tap does nothing, whatever part of the lesson it lands on" {
   set_time_limit(120s)
   tab = open_full_hand(390, 844)
-  before = tab.stored(:unsent, "hand")
+  before = stored_hand(tab)
   pointer: Pointer = each(:mouse, :finger)
 
   // It may be a little aside, slip as it's held, and only lift once the half second is up.
@@ -159,7 +152,7 @@ test "a second click or tap does nothing, whatever part of the lesson it lands o
     press(tab, pointer, tile(symbol), at)
     wait(gap)
     press(tab, pointer, css("dialog"), Place { ..at, y: at.y + aside }, hold: 80ms, slide: slide)
-    expect tab.stored(:unsent, "hand") == before
+    expect stored_hand(tab) == before
     expect tab.texts(css("dialog h2 b")) == [symbol] and tab.is_focused("Next")
     tab.press("escape")
     wait(1s)

@@ -1,12 +1,11 @@
 import codec
 import sha256
 import test_tabs { BrowserTab, css, open_tab, wait }
+import ./driving { set_list, set_stack }
 import ./edith { ediths_hand }
 import ./fixtures { note_of }
 import ./paths { line_path }
-import ./reading {
-  ink_of, place_of, saved_pages, set_list, set_stack, shown_lines, written, written_so_far,
-}
+import ./reading { ink_of, place_of, saved_pages, shown_lines, written, written_so_far }
 
 with test_tabs
 

@@ -1,8 +1,9 @@
 import json
 import test_tabs { BrowserTab, becomes_true, css, open_tab }
+import ./driving { draw, set_message, set_stack, store_hand }
 import ./fixtures { hand_of }
 import ./pdf_reader { pages_of }
-import ./reading { draw, place_of, points_of, set_stack, written }
+import ./reading { place_of, points_of, written }
 
 with test_tabs
 
@@ -68,11 +69,6 @@ test "the alphabet picks up where it was left" {
   expect tab.texts(css("dialog h2")) == ["Write a small b"]
 }
 
-fn set_message(tab: BrowserTab, message: Str) {
-  tab.type("Your message", "")
-  tab.paste("Your message", message)
-}
-
 // The card's one slip gives this reason. There's no note to save, and nothing is asked for.
 fn expect_refused(tab: BrowserTab, reason: Str) {
   expect tab.count(css(".slip")) == 1 and tab.texts(css(".slip p")) == [reason]
@@ -93,14 +89,14 @@ test "Hebrew is refused, and a missing sample is only asked for once it's gone" 
 }
 
 test "Arabic is refused though it has its samples, and they stay in the backup" {
-  hand = json.encode(hand_of("سلام"))
+  hand = hand_of("سلام")
   tab = open_tab("/")
-  tab.store(:unsent, "hand", hand)
+  store_hand(tab, hand)
   tab.click(each("Borrow Edith’s", "My own"))
   set_message(tab, "سلام")
   expect_refused(tab, wrong_way)
   tab.click("Back up my hand")
-  expect tab.downloads()[0].text() == hand
+  expect tab.downloads()[0].text() == json.encode(hand)
 }
 
 test "Cyrillic is asked for like any other letters" {

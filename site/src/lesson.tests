@@ -1,5 +1,6 @@
 import test_tabs { BrowserTab, css, open_blank_tab, open_tab }
-import ./reading { draw, pad, stars_of }
+import ./driving { draw, pad }
+import ./reading { ink_in, stars_of }
 
 with test_tabs
 
@@ -7,10 +8,6 @@ fn open_sheet(symbol: Str) -> BrowserTab {
   tab = open_tab("/")
   tab.click("{symbol}: 0 samples")
   tab
-}
-
-fn ink_in(tab: BrowserTab, box: Int) -> Text {
-  tab.attribute(css(".box:nth-child({box}) .dry"), "d") else ""
 }
 
 fn marker(tab: BrowserTab, name: Str) -> List<Text?> {

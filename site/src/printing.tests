@@ -1,5 +1,6 @@
 import test_tabs { becomes_true, css, open_tab }
-import ./reading { saved_pages, set_stack, shown_lines }
+import ./driving { set_stack }
+import ./reading { saved_pages, shown_lines }
 
 with test_tabs
 

@@ -1,7 +1,8 @@
-// These write samples and read the card back, for the page tests.
+// These read back what the page shows and saves, for the page tests. Those that read the card skip
+// the pen to the end first.
 import test_tabs { BrowserTab, becomes_true, css }
+import ./inflating { inflate }
 import ./pdf_reader { marks_of }
-import ./pixels { inflate }
 
 fn letter_at(place: Int) -> Text { "#note .letter:nth-of-type({place + 1})" }
 
@@ -43,44 +44,25 @@ pub fn ink_of(tab: BrowserTab) -> List<Text> {
   List.filled_by(tab.count(css("#note .letter")), place => path_of(tab, place))
 }
 
-pub fn set_list(tab: BrowserTab, lines: [Str]) {
-  if not tab.is_visible("Your list") { tab.click("Guest list") }
-  tab.type("Your list", "")
-  tab.paste("Your list", lines.join("\n"))
-}
-
-pub fn set_stack(tab: BrowserTab, message: Str, lines: [Str]) {
-  tab.type("Your message", "")
-  set_list(tab, lines)
-  tab.paste("Your message", message)
-}
-
 // The card's number, and its line's first cell.
 pub fn place_of(tab: BrowserTab) -> List<Text> { tab.texts(css(".pager p > *")) }
 
-// Writes one stroke with the mouse, in one of the lesson's boxes.
-pub fn draw(tab: BrowserTab, box: Int, places: [(Int, Int)]) {
-  for i, (x, y) in places {
-    tab.point_at(pad(box), F64(x), F64(y))
-    if i == 0 { tab.pointer_down() }
-  }
+pub fn strokes_in(path: Str) -> Int { path.bytes.count(it => it == 'M') }
 
-  tab.pointer_up()
-}
+// The lesson's title, and its place among the characters to write.
+pub fn heading_of(tab: BrowserTab) -> List<Text> { tab.texts(css("dialog h2, dialog .place")) }
 
-pub fn pad(box: Int) -> Text { css(".box:nth-child({box}) .pad") }
-
-// Adds a file as a backup, and waits for the notice.
-pub fn load(tab: BrowserTab, contents: [u8], notice: Str) {
-  tab.add_file("hand.json", "application/json", contents)
-  tab.type(css("input[type=file]"), "hand.json")
-  expect becomes_true(2s, () => tab.has_text(css(".toasts"), notice))
+// The path data of the sample in one of the lesson's boxes.
+pub fn ink_in(tab: BrowserTab, box: Int) -> Text {
+  tab.attribute(css(".box:nth-child({box}) .dry"), "d") else ""
 }
 
 // The boxes of the lesson whose stars are lit.
 pub fn stars_of(tab: BrowserTab) -> List<Int> {
   [1, 2, 3].filter(box => tab.attribute("Star sample {box}", "aria-pressed") == "true")
 }
+
+pub fn stored_hand(tab: BrowserTab) -> Text? { tab.stored(:unsent, "hand") }
 
 // What each page of the one download paints.
 pub fn saved_pages(tab: BrowserTab) -> List<List<Text>> {

@@ -1,13 +1,13 @@
-import json
-import test_tabs { css, open_tab, becomes_true }
+import test_tabs { becomes_true, css, open_tab }
 import ./crossing { Trail }
 import ./curve { Vector }
+import ./driving { set_stack, store_hand }
 import ./edith { ediths_hand }
 import ./fixtures { note_of, slash, starring }
 import ./hand { Hand }
 import ./ink { to_vector }
 import ./pixels { decode_png }
-import ./reading { finish, has_part, path_of, set_stack, written_so_far }
+import ./reading { finish, has_part, path_of, written_so_far }
 
 with test_tabs
 
@@ -126,7 +126,7 @@ test "the PNG has ink along every letter and join, and bare paper everywhere els
   tab = open_tab("/")
   hand = if is_own { starred_hand() } else { ediths_hand }
   if is_own {
-    tab.store(:unsent, "hand", json.encode(hand))
+    store_hand(tab, hand)
     tab.click("My own")
   }
 

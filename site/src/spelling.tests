@@ -1,8 +1,8 @@
-import json
 import random
 import test_tabs { BrowserTab, css, open_tab }
+import ./driving { set_message, store_hand }
 import ./fixtures { hand_of, jumble, slash }
-import ./reading { finish, path_of }
+import ./reading { ink_of }
 import ./script { characters, missing }
 import ./symbols { is_line_break, is_writable, split }
 
@@ -106,17 +106,14 @@ test "letters and emoji that an unseen character keeps apart stay apart" {
 
 fn open_with(hand: Hand) -> BrowserTab {
   tab = open_tab("/")
-  tab.store(:unsent, "hand", json.encode(hand))
+  store_hand(tab, hand)
   tab
 }
 
 // The strokes of each visible letter that ends up on the card.
 fn ink_for(tab: BrowserTab, message: Str) -> List<Text> {
-  tab.type("Your message", "")
-  tab.paste("Your message", message)
-  finish(tab)
-  paths = List.filled_by(tab.count(css("#note .letter")), place => path_of(tab, place))
-  paths.filter(path => not path.is_empty())
+  set_message(tab, message)
+  ink_of(tab).filter(path => not path.is_empty())
 }
 
 test "a soft hyphen in pasted text doesn't put a space in a word" with test_tabs {

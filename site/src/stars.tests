@@ -1,13 +1,11 @@
 // These try stars through the whole page.
 import codec
-import json
 import sha256
 import test_tabs { BrowserTab, css, open_tab }
+import ./driving { draw, load, set_stack, store_hand, store_hand_text, tile }
 import ./fixtures { hand_of, sheet_of, starring }
 import ./hand { Hand, Sample, Spot }
-import ./reading {
-  draw, has_part, ink_of, load, points_of, saved_pages, set_stack, shown_lines, stars_of,
-}
+import ./reading { has_part, ink_of, points_of, saved_pages, shown_lines, stars_of, strokes_in }
 
 with test_tabs
 
@@ -22,18 +20,14 @@ fn comb(teeth: Int) -> Sample {
 fn open_own_hand(browser: Str = "desk") -> BrowserTab {
   hand = Hand { sheets: Map.of(["a", "b", "n"], it => (it, sheet_of([1, 2, 3].map(comb)))) }
   tab = open_tab("/", browser: browser)
-  tab.store(:unsent, "hand", json.encode(hand))
+  store_hand(tab, hand)
   tab.type("Your message", "banana")
   tab.click("My own")
   tab
 }
 
-fn strokes_in(path: Str) -> Int { path.bytes.count(it => it == 'M') }
-
 // The box that each letter on the card came from.
 fn boxes_used(tab: BrowserTab) -> List<Int> { ink_of(tab).map(path => strokes_in(path)) }
-
-fn tile(symbol: Str) -> Text { css(".tile[aria-label^=\"{symbol}:\"]") }
 
 fn press_star(tab: BrowserTab, symbol: Str, box: Int) {
   tab.click(tile(symbol))
@@ -190,7 +184,7 @@ test "a backup's sample keeps its star, unless its character has one or has no r
   )
 
   laptop = open_tab("/", browser: "laptop")
-  laptop.store(:unsent, "hand", json.encode(own))
+  store_hand(laptop, own)
   load(laptop, tablet.downloads()[0].body, notice)
   laptop.reload()
   expect box_on_tile(laptop, label) == (stars.first() else 1)
@@ -213,7 +207,7 @@ test "a hand or a backup from before stars has all its samples, and its cards ke
   set_time_limit(120s)
   tab = open_tab("/")
   if each(true, false) {
-    tab.store(:unsent, "hand", older_hand)
+    store_hand_text(tab, older_hand)
     tab.reload()
   } else {
     load(tab, older_hand, "Added 5 samples.")
