@@ -11,7 +11,7 @@ pub fn set_message(tab: BrowserTab, message: Str) {
   tab.paste("Your message", message)
 }
 
-pub fn set_list(tab: BrowserTab, lines: [Str]) {
+pub fn paste_list(tab: BrowserTab, lines: [Str]) {
   if not tab.is_visible("Your list") { tab.click("Guest list") }
   tab.type("Your list", "")
   tab.paste("Your list", lines.join("\n"))
@@ -19,7 +19,7 @@ pub fn set_list(tab: BrowserTab, lines: [Str]) {
 
 pub fn set_stack(tab: BrowserTab, message: Str, lines: [Str]) {
   tab.type("Your message", "")
-  set_list(tab, lines)
+  paste_list(tab, lines)
   tab.paste("Your message", message)
 }
 

@@ -1,4 +1,9 @@
+import codec
 import random
+import sha256
+import test_tabs { open_tab }
+import ./driving { set_stack }
+import ./reading { place_of, saved_pages, shown_lines, written }
 
 test "the first line names the columns, cells are trimmed, and empty lines are skipped" {
   text = "Name|Gift\nAnn|teapot\n\n | \n Ben & Jo | towels, blue "
@@ -138,4 +143,75 @@ test named {
   " big DAY "     => [4]
   "big"           => []
   ""              => []
+}
+
+// The rest paste a list into the page, and read its cards back.
+const addresses = "Name\tAddress\nGran\t\"Rose Cottage\nMill Lane\nYork\"\nTom\tLeeds"
+
+test "an address of three lines in one cell makes one card, and one page" with test_tabs {
+  set_time_limit(120s)
+  tab = open_tab("/")
+  set_stack(tab, `Dear {name}`, [addresses])
+  expect place_of(tab) == ["Card 1 of 2", "Gran"] and written(tab) == "Dear Gran"
+  tab.click("Next")
+  expect written(tab) == "Dear Tom"
+  tab.click("Save all the cards")
+  expect saved_pages(tab).size == 2
+}
+
+test "a cell's line breaks are written, and count toward a message's limits" with test_tabs {
+  set_time_limit(120s)
+  tab = open_tab("/")
+  set_stack(tab, `{address}`, [addresses])
+  expect written(tab) == "Rose Cottage\nMill Lane\nYork" and tab.is_visible("27 / 400")
+  set_stack(tab, "x".repeat(374) + `{address}`, [addresses])
+  expect tab.is_visible("Take out 1 character, and it will fit.")
+  set_stack(tab, "x\n".repeat(18) + `{address}`, [addresses])
+  expect tab.is_visible("Take out 1 line, and it will fit.")
+  tab.click("Next")
+  expect written(tab) == "x\n".repeat(18) + "Leeds"
+}
+
+const thanks = `Dear {name}, thanks for the {gift}.`
+
+test "a bar is part of a spreadsheet's cell, and still divides a line that's added by hand"
+    with test_tabs {
+  tab = open_tab("/")
+  lines = ["Name\tAddress\tGift\tSent", "Ann\tFlat 2 | High St\tteapot\t", "Ben | Leeds | jam"]
+  set_stack(tab, thanks, lines)
+  expect written(tab) == "Dear Ann, thanks for the teapot."
+  tab.click("Next")
+  expect written(tab) == "Dear Ben, thanks for the jam."
+}
+
+test "a quoted cell has its own quotes and blank lines, and the guest's line goes on after it"
+    with test_tabs {
+  tab = open_tab("/")
+  lines: List<Text> = ["Name\tNote\tGift", "Ann\t" + `"the ""blue"" one`, "", "chipped\"\tteapot"]
+  set_stack(tab, thanks, [lines.join("\n")])
+  expect place_of(tab)[0] == "Card 1 of 1" and written(tab) == "Dear Ann, thanks for the teapot."
+  tab.type("Your message", `{note}`)
+  expect written(tab) == "the \"blue\" one\n\nchipped"
+}
+
+// People's cards depend on these fingerprints, which are from a build that gave quotes no meaning.
+test "quotes that enclose no line break are written, and those cards keep their ink"
+    with test_tabs {
+  set_time_limit(120s)
+  tab = open_tab("/")
+  lines = [`Name|Gift`, `"Bunny" Jones|12" pan`, `Ann|"pot"`, `Ben|"jam`, `Tom|tea`]
+  set_stack(tab, `{name}: {gift}`, [lines.join("\n").replace("|", each("\t", " | "))])
+  var cards = List<(Text, Text)>()
+  for card in 0..4 {
+    if card > 0 { tab.click("Next") }
+    cards.push((written(tab), codec.hex(sha256.sha256(shown_lines(tab))[..6])))
+  }
+
+  expect tab.is_disabled("Next")
+  expect cards == [
+    (`"Bunny" Jones: 12" pan`, "d92e6aa71731"),
+    (`Ann: "pot"`, "f34712d8ead8"),
+    (`Ben: "jam`, "5b8d74c36190"),
+    (`Tom: tea`, "da9d217a3337"),
+  ]
 }

@@ -1,4 +1,5 @@
 import test_tabs { css, open_tab, wait }
+import ./driving { set_stack }
 import ./reading { path_of, written, written_so_far }
 
 with test_tabs
@@ -43,4 +44,16 @@ test "someone who asks for less motion gets the whole note at once" {
   tab.type("Your message", "no fuss, please")
   wait(100ms)
   expect written_so_far(tab) == "no fuss, please"
+}
+
+test "a card that's turned to is whole, and one that's written again has the pen" {
+  tab = open_tab("/")
+  set_stack(tab, `Dear {name}`, ["Name", "Ann", "Benjamin"])
+  expect written_so_far(tab) != "Dear Ann"
+  tab.click("Next")
+  expect written_so_far(tab) == "Dear Benjamin"
+  tab.click("Write it again")
+  expect written_so_far(tab) == ""
+  wait(5s)
+  expect written_so_far(tab) == "Dear Benjamin"
 }
