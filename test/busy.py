@@ -7,12 +7,10 @@ import json
 import math
 import os
 import random
-import signal
-import sys
 import tempfile
 import time
 
-from driving import Tab, chromium, serve
+from driving import Tab, chromium, give_up_after, serve, steps_of
 
 MESSAGE = ("Happy people put up with plenty of paper, and pop a proper pen in a pocket. " * 6)[:400]
 STEM = [(140, y) for y in range(-100, 101, 20)]
@@ -29,9 +27,9 @@ def write_ps_on_a_slow_device(tab, guests):
     tab.send("Emulation.setCPUThrottlingRate", rate=6)
     for box in [2, 3]:
         stem, bowl = tab.places_in(box, STEM), tab.places_in(box, BOWL)
-        tab.draw(stem, "mouse", seconds=0.1)
+        tab.draw_on_time(stem, "mouse", seconds=0.1)
         time.sleep(0.1)
-        tab.draw(bowl, "mouse", seconds=0.25)
+        tab.draw_on_time(bowl, "mouse", seconds=0.25)
         _, saved = tab.wait_for_strokes(box, 2)
         assert max(x for x, _ in saved) - min(x for x, _ in saved) >= 70, f"the bowl is {saved}"
         assert all(min(math.dist(spot, drawn) for drawn in BOWL) <= 6 for spot in saved), saved
@@ -53,23 +51,10 @@ def scribble_while_the_page_is_stuck(tab):
         tab.click('[aria-label="Clear sample 1"]')
 
         tab.post("Runtime.evaluate", expression="for (end = Date.now() + 600; Date.now() < end;);")
-        tab.draw(places, pointer, seconds=0.8)
+        tab.draw_on_time(places, pointer, seconds=0.8)
         hurried = tab.wait_for_strokes(1, 1)
         assert hurried == patient, f"{pointer}: {len(hurried[0])} spots, and not {len(patient[0])}"
         tab.click('[aria-label="Clear sample 1"]')
-
-
-def steps_of(places, pointer):
-    """Gives the calls that draw one stroke."""
-    if pointer == "touch":
-        moves = [("touchMove" if i else "touchStart", [{"x": x, "y": y}])
-                 for i, (x, y) in enumerate(places)]
-        return [dict(method="Input.dispatchTouchEvent", type=step, touchPoints=points)
-                for step, points in [*moves, ("touchEnd", [])]]
-    moves = [("mouseMoved" if i else "mousePressed", place) for i, place in enumerate(places)]
-    return [dict(method="Input.dispatchMouseEvent", type=step, x=x, y=y, button="left",
-                 clickCount=1, pointerType=pointer)
-            for step, (x, y) in [*moves, ("mouseReleased", places[-1])]]
 
 
 def hand_with_one_p():
@@ -105,12 +90,7 @@ class BusyTab(Tab):
                       objectId=field["result"]["objectId"])
             self.find(".tile.written")
 
-    def open_lesson(self, tile):
-        """Waits until the lesson has slid into place."""
-        self.click(tile)
-        self.read("await Promise.allSettled(document.getAnimations().map(it => it.finished))")
-
-    def draw(self, places, pointer, seconds):
+    def draw_on_time(self, places, pointer, seconds):
         """Sends each move on time, whether or not the page has heard the last."""
         steps = steps_of(places, pointer)
         for step in steps:
@@ -124,8 +104,7 @@ class BusyTab(Tab):
 
 
 if __name__ == "__main__":
-    signal.signal(signal.SIGALRM, lambda *_: sys.exit("This took too long."))
-    signal.alarm(240)
+    give_up_after(240)
     with chromium() as browser:
         scribble_while_the_page_is_stuck(BusyTab(browser, serve(os.environ["SITE"])))
     for guests in [0, 100]:

@@ -5,7 +5,9 @@ import http.server
 import json
 import os
 import shutil
+import signal
 import subprocess
+import sys
 import tempfile
 import threading
 import time
@@ -62,14 +64,25 @@ class Tab:
     def frame(self, selector):
         return self.read(f"document.querySelector({selector!r}).getBoundingClientRect().toJSON()")
 
-    def press(self, selector, pointer, slide):
+    def draw(self, places, pointer, **options):
+        """Puts a pointer down at the first place, and lifts it at the last."""
+        for step in steps_of(places, pointer, **options):
+            self.send(**step)
+
+    def press(self, selector, pointer, slide, **options):
         x, y = self.find(selector)
-        for step, down in [("mousePressed", 0), ("mouseMoved", slide), ("mouseReleased", slide)]:
-            self.send("Input.dispatchMouseEvent", type=step, x=x, y=y + down,
-                      button="left", clickCount=1, pointerType=pointer)
+        self.draw([(x, y), (x, y + slide)], pointer, **options)
 
     def click(self, selector):
         self.press(selector, "mouse", slide=0)
+
+    def open_lesson(self, tile):
+        """Waits until the lesson has slid into place."""
+        self.click(tile)
+        self.read("await Promise.allSettled(document.getAnimations().map(it => it.finished))")
+
+    def text(self, selector):
+        return self.read(f"document.querySelector({selector!r}).textContent")
 
     def enter(self, selector, text):
         field = f"document.querySelector({selector!r})"
@@ -87,6 +100,25 @@ class Tab:
         paths = self.read("[...document.querySelectorAll('.dry')].map(it => it.getAttribute('d'))")
         return [[[tuple(map(int, spot.split(","))) for spot in stroke.split()]
                  for stroke in path.split("M")[1:]] for path in paths]
+
+
+def steps_of(places, pointer, radius=1, button="left"):
+    """Gives the calls that draw one stroke, with a "mouse", a "pen" or a "touch" of some radius."""
+    if pointer == "touch":
+        moves = [("touchMove" if i else "touchStart",
+                  [{"x": x, "y": y, "radiusX": radius, "radiusY": radius}])
+                 for i, (x, y) in enumerate(places)]
+        return [dict(method="Input.dispatchTouchEvent", type=step, touchPoints=points)
+                for step, points in [*moves, ("touchEnd", [])]]
+    moves = [("mouseMoved" if i else "mousePressed", place) for i, place in enumerate(places)]
+    return [dict(method="Input.dispatchMouseEvent", type=step, x=x, y=y, button=button,
+                 clickCount=1, pointerType=pointer)
+            for step, (x, y) in [*moves, ("mouseReleased", places[-1])]]
+
+
+def give_up_after(seconds):
+    signal.signal(signal.SIGALRM, lambda *_: sys.exit("This took too long."))
+    signal.alarm(seconds)
 
 
 def serve(folder):

@@ -6,17 +6,15 @@ point, so this uses the built site.
 """
 import math
 import os
-import signal
-import sys
 import time
 
-from driving import Tab, chromium, serve
+from driving import Tab, chromium, give_up_after, serve
 
 CLEAR, STAR = '[aria-label="Clear sample {}"]', '[aria-label="Star sample {}"]'
 
 
 def dot_the_third_box(tab):
-    tab.open_lesson(390, 844)
+    tab.fill_new_sheet(390, 844)
     for radius in [12, 20]:
         for spots in [(150, -245)], [(150, -240)], [(250, -240)], [(150, -245), (190, -205)]:
             tab.expect_written(3, spots, radius)
@@ -24,16 +22,16 @@ def dot_the_third_box(tab):
 
 def dot_the_foot_of_a_box(tab):
     for width, height, y in [(390, 844, 125), (844, 390, 125), (820, 1180, 133)]:
-        tab.open_lesson(width, height)
+        tab.fill_new_sheet(width, height)
         for radius in [12, 20]:
             tab.expect_written(1, [(150, y)], radius)
-        tab.touch([tab.find(CLEAR.format(1))], 20)
+        tab.draw([tab.find(CLEAR.format(1))], "touch", radius=20)
         assert tab.sheet() == ([0, 1, 1], None)
 
 
 def go_round_the_boxes(tab):
     for width, height, radius in [(390, 844, 20), (320, 568, 12), (568, 300, 60), (844, 390, 20)]:
-        tab.open_lesson(width, height)
+        tab.fill_new_sheet(width, height)
         for box in [1, 3]:
             for spot in around_a_box(inset=4):
                 tab.expect_written(box, [spot], radius)
@@ -41,7 +39,7 @@ def go_round_the_boxes(tab):
         # These may press a button, but never write.
         for spot in around_a_box(inset=-6):
             before, _ = tab.sheet()
-            tab.touch(tab.places_in(1, [spot]), radius)
+            tab.draw(tab.places_in(1, [spot]), "touch", radius=radius)
             after, _ = tab.sheet()
             assert all(new <= old for new, old in zip(after, before)), f"{spot} left {after}"
 
@@ -52,24 +50,24 @@ def around_a_box(inset):
 
 
 def tap_all_over_the_buttons(tab):
-    tab.open_lesson(390, 844)
+    tab.fill_new_sheet(390, 844)
     for button, result in [(CLEAR, ([0, 1, 1], None)), (STAR, ([1, 1, 1], None))]:
         frame = tab.frame(button.format(1))
         for x in [frame["left"] + 5, frame["right"] - 5]:
             for y in [frame["top"] + 5, frame["bottom"] - 5]:
-                tab.touch([(x, y)], 20)
+                tab.draw([(x, y)], "touch", radius=20)
                 assert tab.sheet() == result, f"tapping {button} at {x, y} left {tab.sheet()}"
                 tab.click("dialog .undo")
 
 
 class TouchTab(Tab):
-    def open_lesson(self, width, height):
+    def fill_new_sheet(self, width, height):
         """Leaves a stroke in each box of a new sheet, and a star on the first."""
         if self.read("document.querySelector('dialog') != null"):
             self.click('dialog [aria-label="Close"]')
         self.send("Emulation.setDeviceMetricsOverride", width=width, height=height,
                   deviceScaleFactor=1, mobile=True)
-        self.click(".tile:not(.written)")
+        self.open_lesson(".tile:not(.written)")
 
         # Any sooner, and a touch might be the second of a double tap.
         time.sleep(0.6)
@@ -78,12 +76,6 @@ class TouchTab(Tab):
         self.click(STAR.format(1))
         self.read("document.querySelector('.sheet').scrollTop = 0")
         assert self.sheet() == ([1, 1, 1], 1)
-
-    def touch(self, places, radius):
-        for i, (x, y) in enumerate(places):
-            self.send("Input.dispatchTouchEvent", type="touchMove" if i else "touchStart",
-                      touchPoints=[{"x": x, "y": y, "radiusX": radius, "radiusY": radius}])
-        self.send("Input.dispatchTouchEvent", type="touchEnd", touchPoints=[])
 
     def ink(self):
         """Gives each box's strokes, and the box that has the star."""
@@ -97,7 +89,7 @@ class TouchTab(Tab):
 
     def expect_written(self, box, spots, radius):
         before = self.ink()
-        self.touch(self.places_in(box, spots), radius)
+        self.draw(self.places_in(box, spots), "touch", radius=radius)
         boxes, star = self.ink()
         counts = [len(strokes) for strokes in boxes]
         what = f"touching box {box} at {spots} with a radius of {radius} left {counts, star}"
@@ -109,8 +101,7 @@ class TouchTab(Tab):
 
 
 if __name__ == "__main__":
-    signal.signal(signal.SIGALRM, lambda *_: sys.exit("This took too long."))
-    signal.alarm(240)
+    give_up_after(240)
     with chromium() as browser:
         tab = TouchTab(browser, serve(os.environ["SITE"]))
         tab.send("Emulation.setTouchEmulationEnabled", enabled=True)

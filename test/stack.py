@@ -8,13 +8,11 @@ import os
 import pathlib
 import re
 import shutil
-import signal
-import sys
 import tempfile
 import time
 import zlib
 
-from driving import Tab, chromium, serve
+from driving import Tab, chromium, give_up_after, serve
 
 THANKS = "Thank you for coming all that way, and for the lovely present. We use it every day. "
 MESSAGE = ("Dear {name},\n" + THANKS * 5)[:403]
@@ -70,9 +68,6 @@ def save_with_the_site_gone(tab, downloads, site):
 
 
 class StackTab(Tab):
-    def text(self, selector):
-        return self.read(f"document.querySelector({selector!r}).textContent")
-
     def set_stack(self, names, message=MESSAGE):
         self.click(".guests summary")
         self.enter(".guests textarea", "\n".join(["Name", *names]))
@@ -106,8 +101,7 @@ def open_tab(browser, site, downloads):
 
 
 if __name__ == "__main__":
-    signal.signal(signal.SIGALRM, lambda *_: sys.exit("This took too long."))
-    signal.alarm(180)
+    give_up_after(180)
     for save in [save_the_largest_stack, save_in_a_starred_hand]:
         with chromium() as browser, tempfile.TemporaryDirectory() as folder:
             save(open_tab(browser, os.environ["SITE"], folder), folder)

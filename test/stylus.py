@@ -4,10 +4,8 @@
 A page test has no stylus, so this writes on the built site with Chromium's emulated one.
 """
 import os
-import signal
-import sys
 
-from driving import Tab, chromium, serve
+from driving import Tab, chromium, give_up_after, serve
 
 
 def try_a_lesson(tab):
@@ -32,19 +30,14 @@ class LessonTab(Tab):
         self.press(f'[aria-label="Sample {box}"]', "pen", slide=40)
 
     def touch(self, box):
-        x, y = self.find(f'[aria-label="Sample {box}"]')
-        self.send("Input.dispatchTouchEvent", type="touchStart", touchPoints=[{"x": x, "y": y}])
-        self.send("Input.dispatchTouchEvent", type="touchEnd", touchPoints=[])
+        self.draw([self.find(f'[aria-label="Sample {box}"]')], "touch")
 
     def expect_sheet(self, symbol, strokes):
-        paths = self.read("[...document.querySelectorAll('.dry')].map(it => it.getAttribute('d'))")
-        heading = self.read("document.querySelector('dialog h2 b').textContent")
-        found = heading, [path.count("M") for path in paths]
+        found = self.text("dialog h2 b"), [len(box) for box in self.strokes()]
         assert found == (symbol, strokes), f"expected {symbol, strokes}, and found {found}"
 
 
 if __name__ == "__main__":
-    signal.signal(signal.SIGALRM, lambda *_: sys.exit("This took too long."))
-    signal.alarm(120)
+    give_up_after(120)
     with chromium() as browser:
         try_a_lesson(LessonTab(browser, serve(os.environ["SITE"])))
