@@ -5,10 +5,9 @@ import ./batch { Batch }
 import ./copybook
 import ./edith
 import ./guests { GuestList }
+import ./job { Job }
 import ./manner { Humanity, Manner }
-import ./obstacle { Obstacle, note_for }
-import ./script
-import ./sittings { Rewrites, seed_of }
+import ./sittings { Rewrites }
 import ./stack { Stack, lesson_for }
 import ./stationery { Stationery }
 
@@ -41,10 +40,10 @@ pub live humanity = @draft.value.humanity
 pub live writer = @draft.value.writer
 pub live stationery = @draft.value.stationery
 pub live list = @draft.value.list
+live single_seed = @draft.value.seed
 live rewrites = @draft.value.rewrites
 
 pub var shows_joins = false
-pub var turns = 0
 var turned_to: Size = 0
 
 live writing_hand = if @writer == :me { copybook.own } else { edith.borrow(copybook.own) }
@@ -52,35 +51,28 @@ live writing_hand = if @writer == :me { copybook.own } else { edith.borrow(copyb
 live guests = GuestList.parse(@list)
 pub live stack = Stack.of(@message, @guests)
 pub live obstacles = @stack.obstacles(@writing_hand)
-live wanted = lesson_for(@obstacles)
+live whole_lesson = lesson_for(@obstacles)
 
 // The card that's shown, or none while the list has no cards and the message is a single note.
 pub live card: Size? = if @stack.size() == 0 { none } else { min(@turned_to, @stack.size() - 1) }
 
 pub live guest: Text? = @card.map(card => @guests.lines[card][0])
 
-pub live seed = match @card {
-  some(card) => seed_of(@guests.lines, card, @rewrites)
-  none => @draft.value.seed
+live job = match @card {
+  some(card) => with_whole_lesson(@stack.job(@writing_hand, card, @rewrites))
+  none => Job.single(@writing_hand, @message, @single_seed)
 }
 
-pub live typed = match @card {
-  some(card) => @stack.typed(@writing_hand, card)
-  none => script.characters(@writing_hand, @message)
-}
+pub live typed = @job.typed
+pub live seed = @job.seed
+pub live obstacle = @job.obstacle
+pub live note = @job.note(@writing_hand, Manner.at(@humanity))
 
-pub live obstacle: Obstacle? = match @card {
-  some(card) => if @obstacles[card] is some(:missing(_)) {
-    :missing(@wanted)
-  } else {
-    @obstacles[card]
-  }
-  none => Obstacle.first(@writing_hand, @typed)
-}
-
-pub live note = match @card {
-  some(card) => @stack.note(@writing_hand, card, Manner.at(@humanity), @rewrites)
-  none => note_for(@writing_hand, @typed, Manner.at(@humanity), @seed)
+// A card that lacks samples asks for all that any card is waiting for, so that one lesson is enough
+// for the whole stack.
+fn with_whole_lesson(take alone: Job) -> Job {
+  if alone.obstacle is some(:missing(_)) { alone.obstacle = :missing(@whole_lesson) }
+  alone
 }
 
 pub fn batch() -> Batch {
@@ -106,12 +98,10 @@ pub fn set_list(text: Str) {
   @turned_to = @card else 0
 }
 
-pub fn turn_to(place: Size) {
-  @turned_to = place
-  @turns += 1
-}
+pub fn turn_to(place: Size) { @turned_to = place }
 
-// No two sittings come out the same.
+// No two sittings come out the same. A single note keeps its own seed, and a card's goes with its
+// line.
 pub fn write_again() {
   place = @card else return @draft.change(it => it.seed += 1)
   lines = copy @guests.lines

@@ -6,7 +6,10 @@ import ./pacing { Glimpse, Progress }
 const steps_a_second = 560.0
 
 var progress = Progress {}
+
+// What the desk had when the pen last looked.
 var last_typed = List<Text>()
+var last_seed = 0
 
 live letter_count = desk.note?.letters.size else 0
 
@@ -20,6 +23,12 @@ pub live glimpse = if @is_writing and desk.note is some(note) {
 }
 
 pub fn finish() { @progress = Progress { done: @letter_count } }
+
+// Shows what's now on the desk all at once, and doesn't take it for an edit or a new sitting.
+pub fn show_whole() {
+  (@last_typed, @last_seed) = (desk.typed, desk.seed)
+  finish()
+}
 
 task write {
   run while @is_writing
@@ -43,17 +52,17 @@ task follow_edits {
   @last_typed = desk.typed
 }
 
-task start_over {
-  restart on desk.writer, desk.seed, copybook.own
+task follow_sittings {
+  restart on desk.seed
 
-  @progress = Progress {}
+  if desk.seed != @last_seed { @progress = Progress {} }
+  @last_seed = desk.seed
 }
 
-// A card that's turned to is there to be read. This has to come after the two tasks above.
-task show_whole {
-  restart on desk.turns
+task follow_hand {
+  restart on desk.writer, copybook.own
 
-  if desk.turns > 0 { finish() }
+  @progress = Progress {}
 }
 
 // A fountain pen, whose nib is at the origin of its drawing.

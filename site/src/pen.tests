@@ -46,6 +46,18 @@ test "someone who asks for less motion gets the whole note at once" {
   expect written_so_far(tab) == "no fuss, please"
 }
 
+test "a card that's turned to stays whole when it's like the last, and an edit carries on from it" {
+  tab = open_tab("/")
+  set_stack(tab, `Dear {name}`, ["Name", "Ann", "Ann"])
+  for turn in ["Next", "Previous"] {
+    tab.click(turn)
+    expect written_so_far(tab) == "Dear Ann" and tab.count(css(".pen")) == 0
+  }
+
+  tab.paste("Your message", "ie")
+  expect written_so_far(tab) == "Dear Ann" and written(tab) == "Dear Annie"
+}
+
 test "a card that's turned to is whole, and one that's written again has the pen" {
   tab = open_tab("/")
   set_stack(tab, `Dear {name}`, ["Name", "Ann", "Benjamin"])

@@ -2,6 +2,7 @@
 import ./form { Form }
 import ./guests { GuestList }
 import ./hand { Hand }
+import ./job { Job }
 import ./manner { Manner }
 import ./note { Note }
 import ./obstacle { Obstacle, note_for }
@@ -77,6 +78,14 @@ pub fn Stack.obstacles(self, hand: Hand) -> List<Obstacle?> {
   List.filled_by(@size(), card => @obstacle(hand, card))
 }
 
+pub fn Stack.job(self, hand: Hand, card: Size, rewrites: Rewrites) -> Job {
+  Job {
+    typed: @typed(hand, card),
+    seed: seed_of(@list.lines, card, rewrites),
+    obstacle: @obstacle(hand, card),
+  }
+}
+
 pub fn Stack.note(self, hand: Hand, card: Size, manner: Manner, rewrites: Rewrites) -> Note? {
   // A card has either a note or a reason, and its note is a single one's, with all of those rules.
   claim (result is none) == (@obstacle(hand, card) is not none)
@@ -92,8 +101,7 @@ pub fn Stack.note(self, hand: Hand, card: Size, manner: Manner, rewrites: Rewrit
       and @form.fields.all(field => not field.cell(@list.lines[card]).is_empty())
   }
 
-  if @obstacle(hand, card) is not none { return none }
-  note_for(hand, @typed(hand, card), manner, seed_of(@list.lines, card, rewrites))
+  @job(hand, card, rewrites).note(hand, manner)
 }
 
 // Changing other lines never changes a card's ink, though identical lines may trade cards.

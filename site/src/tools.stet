@@ -10,17 +10,23 @@ import ./stationery { Stationery }
 
 pub view Pager(card: Size) {
   <div class="tools pager">
-    <button disabled={card == 0} on.click={desk.turn_to(card - 1)}>
+    <button disabled={card == 0} on.click={turn_to(card - 1)}>
       <Icon name={icons.chevron_left}/>"Previous"
     </button>
     <p aria-live="polite">
       <span class="number">"Card {card + 1} of {desk.stack.size()}"</span>
       <bdi class="guest">{desk.guest else ""}</bdi>
     </p>
-    <button disabled={card == desk.stack.size() - 1} on.click={desk.turn_to(card + 1)}>
+    <button disabled={card == desk.stack.size() - 1} on.click={turn_to(card + 1)}>
       "Next"<Icon name={icons.chevron_right}/>
     </button>
   </div>
+}
+
+// A card that's turned to is there to be read, so the pen doesn't write it out.
+fn turn_to(card: Size) {
+  desk.turn_to(card)
+  pen.show_whole()
 }
 
 pub view WritingTools() {
@@ -106,7 +112,7 @@ view HeldUp(card: Size) {
     count = desk.obstacles.count(it => it is not none)
     <div class="tools held-up">
       <p>"{count.with_noun("card is", "cards are")} held up."</p>
-      <button on.click={desk.turn_to(next)}>"Go to the next held up"</button>
+      <button on.click={turn_to(next)}>"Go to the next held up"</button>
     </div>
   }
 }
