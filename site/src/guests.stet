@@ -11,33 +11,49 @@ pub type Line = List<Text> where it.size >= 1
 pub data GuestList { columns: List<Text> = [], lines: List<Line> = [] }
 
 pub fn GuestList.parse(text: Str) -> GuestList {
-  lines = rows_of(text).filter_map(cells_of)
+  lines = lines_of(text).filter_map(trimmed_line)
   columns = lines.first() else return GuestList {}
   GuestList { columns, lines: lines[1..] }
 }
 
-// Each line's cells, untrimmed. A line goes on past the line breaks of a quoted cell.
-fn rows_of(text: Str) -> List<List<Text>> {
+// Each line's cells, untrimmed.
+fn lines_of(text: Str) -> List<List<Text>> {
+  // Every line now ends with one line feed.
   whole = text.lines().join("\n") + "\n"
-  var rows = List<List<Text>>(), row = List<Text>(), rest = whole[..]
-  while rest.find_in(cell_ends) is some(plain_end) {
-    closing = closing_quote(rest)
-    end = if closing is some(at) { at + 1 } else { plain_end }
-    is_last = rest[end] == '\n'
-    if closing is some(at) {
-      row.push(rest[1..at].replace(`""`, `"`))
-    } else if is_last and row.is_empty() {
-      // Only a line that has no tab is divided by bars.
-      for cell in rest[..end].split('|') { row.push(cell) }
-    } else {
-      row.push(rest[..end])
-    }
-
-    if is_last { rows.push(replace(edit row, [])) }
-    rest = rest[end + 1..]
+  var lines = List<List<Text>>(), rest = whole[..]
+  while not rest.is_empty() {
+    (cells, after) = first_line(rest)
+    lines.push(cells)
+    rest = after
   }
 
-  rows
+  lines
+}
+
+// The first line's cells, and the text after it. Only a line that has no tab is divided by bars,
+// and not even that one if it's a quoted cell.
+fn first_line(text: Str) -> (List<Text>, Str) {
+  (line, after) = text.cut('\n')
+  if line.has('\t') or closing_quote(text) is not none { return divide_by_tabs(text) }
+  (line.split('|').list().map(cell => Text(cell)), after else "")
+}
+
+// The line goes on past the line breaks of a quoted cell.
+fn divide_by_tabs(text: Str) -> (List<Text>, Str) {
+  var cells = List<Text>(), rest = text
+  loop {
+    (cell, end) = first_cell(rest)
+    cells.push(cell)
+    if rest[end] == '\n' { return (cells, rest[end + 1..]) }
+    rest = rest[end + 1..]
+  }
+}
+
+// The first cell's text, and the place of the tab or the line break that ends it.
+fn first_cell(text: Str) -> (Text, Size) {
+  if closing_quote(text) is some(at) { return (text[1..at].replace(`""`, `"`), at + 1) }
+  end = text.find_in(cell_ends) else panic("a line has no end")
+  (text[..end], end)
 }
 
 // If some text begins with a quoted cell, this is where that closes. A spreadsheet only quotes a
@@ -57,11 +73,12 @@ fn closing_quote(text: Str) -> Size? {
   }
 }
 
-fn cells_of(row: List<Text>) -> Line? {
+// This is none if all of the cells are empty.
+fn trimmed_line(untrimmed: List<Text>) -> Line? {
   // A line has more cells than there are columns only if there's text in one of those.
   claim if result is some(cells) { not cells[cells.size - 1].is_empty() }
 
-  cells = row.map(trimmed)
+  cells = untrimmed.map(trimmed)
   last = try cells.find_last_where(cell => not cell.is_empty())
   List.filled_by(last + 1, i => cells[i])
 }
