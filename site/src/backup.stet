@@ -3,8 +3,7 @@ import json
 import uploads
 import widgets/toasts
 import ./copybook
-import ./hand { Hand }
-import ./symbols { is_writable }
+import ./hand { Hand, Tally }
 
 pub view Backup() {
   <button disabled={copybook.own.is_empty()} on.click={back_up()}>"Back up my hand"</button>
@@ -55,28 +54,29 @@ action restore(file: File) {
   hand = json.try_decode<Hand>(text else "")
     else return toasts.show("That file couldn’t be read as a backup of a hand.", kind: :error)
 
-  added = copybook.absorb(hand)
-  var unwritable = 0, crowded_out = 0
-  for key in hand.sheets.keys() {
-    left_out = hand.samples(key).count(sample => not copybook.own.samples(key).has(sample))
-    if is_writable(key) { crowded_out += left_out } else { unwritable += hand.samples(key).size }
-  }
+  tally = copybook.absorb(hand)
+  tell_added(tally)
+  tell_left_out(tally)
+}
 
-  if added > 0 {
-    toasts.show("Added {added.with_noun("sample", "samples")}.", kind: :success)
-  } else if unwritable + crowded_out > 0 {
+fn tell_added(tally: Tally) {
+  if tally.added > 0 {
+    toasts.show("Added {tally.added.with_noun("sample", "samples")}.", kind: :success)
+  } else if tally.crowded_out + tally.unwritable > 0 {
     toasts.show("Nothing was added.")
   } else {
     toasts.show("Nothing was added. You have those samples already.")
   }
+}
 
-  if crowded_out > 0 {
-    count = crowded_out.with_noun("sample", "samples")
+fn tell_left_out(tally: Tally) {
+  if tally.crowded_out > 0 {
+    count = tally.crowded_out.with_noun("sample", "samples")
     toasts.show("Left out {count} whose boxes are full.", kind: :warning)
   }
 
-  if unwritable > 0 {
-    count = unwritable.with_noun("sample that wasn’t", "samples that weren’t")
+  if tally.unwritable > 0 {
+    count = tally.unwritable.with_noun("sample that wasn’t", "samples that weren’t")
     toasts.show("Left out {count} of one visible character.", kind: :warning)
   }
 }

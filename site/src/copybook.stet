@@ -3,7 +3,7 @@
 import storage
 import extra/undo
 import ./double_click
-import ./hand { BoxIndex, Hand, Sheet, Stroke }
+import ./hand { BoxIndex, Hand, Sheet, Stroke, Tally }
 
 // Some characters to write, and the one that's open.
 pub data Lesson { symbols: List<Text>, at: Int } where 0 <= at < symbols.size
@@ -78,7 +78,7 @@ pub fn save_again() {
   @saved.change(_ => {})
 }
 
-pub fn absorb(other: Hand) -> Int {
+pub fn absorb(other: Hand) -> Tally {
   @history.clear()
   @saved.change(it => it.absorb(other))
 }

@@ -177,8 +177,11 @@ spec fn Sheet.has_all_that_fit(self, samples: [Sample]) -> Bool {
   samples.all(sample => @boxes.has(sample)) or @boxes.all(box => box.is_written())
 }
 
-// Adds as many of another hand's samples as there's room for, and returns how many that was.
-pub fn Hand.absorb(edit self, other: Hand) -> Int {
+// What became of another hand's samples, apart from those that were here already.
+pub data Tally { added: Int = 0, crowded_out: Int = 0, unwritable: Int = 0 }
+
+// Adds as many of another hand's samples as there's room for.
+pub fn Hand.absorb(edit self, other: Hand) -> Tally {
   // No sample of yours is lost or changed, and none goes to the wrong character.
   claim every symbol: Text {
     only_fills((old self).sheet(symbol), @sheet(symbol), other.sheet(symbol).boxes)
@@ -199,7 +202,7 @@ pub fn Hand.absorb(edit self, other: Hand) -> Int {
     if is_writable(symbol) { @sheet(symbol).has_all_that_fit(other.samples(symbol)) }
   }
 
-  var added = 0
+  var tally = Tally {}
   keys = other.sheets.keys()
   for at, symbol in keys {
     invariant every done in keys[..at] {
@@ -215,14 +218,16 @@ pub fn Hand.absorb(edit self, other: Hand) -> Int {
     }
 
     if is_writable(symbol) {
-      added += @add_all(symbol, other.samples(symbol), other.sheet(symbol).starred())
+      @add_all(symbol, other.samples(symbol), other.sheet(symbol).starred(), edit tally)
+    } else {
+      tally.unwritable += other.samples(symbol).size
     }
   }
 
-  added
+  tally
 }
 
-fn Hand.add_all(edit self, symbol: Str, samples: [Sample], best: Sample?) -> Int {
+fn Hand.add_all(edit self, symbol: Str, samples: [Sample], best: Sample?, edit tally: Tally) {
   proved require samples.all(sample => sample.is_written())
   claim every other: Text {
     other == symbol or @sheets.get(other) == (old @sheets).get(other)
@@ -232,10 +237,11 @@ fn Hand.add_all(edit self, symbol: Str, samples: [Sample], best: Sample?) -> Int
   claim @sheet(symbol).has_all_that_fit(samples)
   claim carries_star((old self).sheet(symbol), @sheet(symbol), best)
 
-  var added = 0
   for sample in samples {
-    if @add(symbol, sample, best: best) { added += 1 }
+    if @add(symbol, sample, best: best) {
+      tally.added += 1
+    } else if not @sheet(symbol).boxes.has(sample) {
+      tally.crowded_out += 1
+    }
   }
-
-  added
 }

@@ -28,8 +28,18 @@ test "a saved hand reads back, unless its ink is outside the box" {
 test "absorbing another hand fills empty boxes, and replaces nothing" {
   var hand = hand_of("aa"), other = hand_of("b")
   other.sheets["a"] = Sheet { boxes: [slash(60), slash(1), slash(2)] }
-  expect hand.absorb(other) == 2
+  expect hand.absorb(other) == Tally { added: 2, crowded_out: 1 }
   expect hand.samples("a") == [slash(60), slash(80), slash(1)] and hand.samples("b") == [slash(60)]
+}
+
+test "a copy of a sample is counted only if it's left out, and so is all under an unwritable key" {
+  var hand = hand_of("aa"), other = Hand()
+  other.sheets["a"] = Sheet { boxes: [slash(1), slash(1), slash(80)] }
+  expect hand.absorb(other) == Tally { added: 1 }
+  other.sheets["a"] = Sheet { boxes: [slash(2), slash(2), slash(1)] }
+  other.sheets["hello"] = Sheet { boxes: [slash(1), Sample {}, slash(1)] }
+  hand.sheets["hello"] = other.sheet("hello")
+  expect hand.absorb(other) == Tally { crowded_out: 2, unwritable: 2 }
 }
 
 test "a sample is like itself moved sideways, but not raised, or with its dot moved" {
@@ -59,13 +69,13 @@ test "a backup's star goes with its sample, to whichever box that lands in" {
     Sheet { boxes: [slash(1), Sample {}, slash(1)], star: 2 },
   )
 
-  expect hand.absorb(other) == 1
+  expect hand.absorb(other).added == 1
   expect hand.sheet("a") == Sheet { boxes: [slash(60), slash(1), Sample {}], star: 1 }
 }
 
 test "a starred sample that's yours already, or that doesn't fit, stars no other" {
   var hand = hand_of("aa"), other = Hand()
   other.sheets["a"] = Sheet { boxes: [slash(1), slash(each(80, 2)), Sample {}], star: 1 }
-  expect hand.absorb(other) == 1
+  expect hand.absorb(other).added == 1
   expect hand.sheet("a") == Sheet { boxes: [slash(60), slash(80), slash(1)] }
 }
