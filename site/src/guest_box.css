@@ -1,7 +1,7 @@
 .guests { min-width: 0 }
 .guests p { margin: 0.35rem 0 0.5rem; font-size: 0.85rem; color: var(--pencil) }
 
-/* A line isn't wrapped, so that each row in the box is one card. */
+/* Lines aren't wrapped, so the only line breaks in the box are the list's own. */
 .guests textarea {
   display: block;
   field-sizing: fixed;

@@ -3,6 +3,9 @@ import unicode
 import ./spelling
 import ./symbols { has_ink }
 
+// A list with more guests than this gets no cards.
+pub const most_cards = 100
+
 const cell_ends = ascii_set("\t\n")
 
 // A line's cells, up to the last that has any text.

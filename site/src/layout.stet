@@ -11,9 +11,13 @@ import ./shape { Bounds, Shape }
 import ./spacing
 import ./symbols { is_line_break, needs_ink }
 
-// The card is seven inches by five.
-pub const card_width = 14_000
-pub const card_height = 10_000
+pub const inches_wide = 7
+pub const inches_high = 5
+
+// These are in the card's own units.
+const units_per_inch = 2000
+pub const card_width = inches_wide * units_per_inch
+pub const card_height = inches_high * units_per_inch
 const writing_width = 11_400.0
 const writing_height = 8_000.0
 const least_margin = 500.0

@@ -1,11 +1,11 @@
 // This writes a PDF that has a card on each page, drawn in lines as it is on the screen.
-import ./layout { card_height, card_width }
+import ./layout { card_height, card_width, inches_high, inches_wide }
 import ./path_data { Move, read_move, read_moves }
 import ./stationery { Picture }
 
-// This is seven inches by five, in points.
-const page_width = 7 * 72
-const page_height = page_width * card_height / card_width
+const points_per_inch = 72
+const page_width = inches_wide * points_per_inch
+const page_height = inches_high * points_per_inch
 
 // The instructions that draw one page.
 pub fn page_of(picture: Picture) -> Text {

@@ -5,10 +5,10 @@ import ./batch { Batch }
 import ./desk
 import ./pdf
 
-pub data Progress { done: Int, total: Int }
+pub data PageCount { done: Int, total: Int }
 
 // This is none unless a PDF is being made.
-pub var progress: Progress? = none
+pub var progress: PageCount? = none
 
 pub action save_all() {
   skip if running
@@ -22,7 +22,7 @@ pub action save_all() {
 fn pages_of(batch: Batch) -> List<List<u8>>? {
   var pages = List<List<u8>>()
   for card in 0..batch.stack.size() {
-    @progress = Progress { done: card, total: batch.stack.size() }
+    @progress = PageCount { done: card, total: batch.stack.size() }
 
     // A worker draws it, so that the page can still be used, unless its script can't be loaded.
     page = (await worker.run(() => batch.page(card))) else batch.page(card)

@@ -1,13 +1,12 @@
 // This saves the whole note as a file, however much of it the pen has got through.
 import browser
 import ./desk
-import ./layout { card_height, card_width }
+import ./layout { card_width, inches_high, inches_wide }
 import ./print_size { dots_per_inch, with_resolution }
 import ./stationery { Picture }
 
-// This is seven inches by five.
-const png_width = 7 * dots_per_inch
-const png_height = png_width * card_height / card_width
+const png_width = inches_wide * dots_per_inch
+const png_height = inches_high * dots_per_inch
 
 // A disk takes names of up to 255 bytes, and Chromium drops a download whose name is longer.
 const longest_guest = 200

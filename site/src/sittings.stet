@@ -2,10 +2,11 @@
 // from where that line is, so that the other lines can change around it.
 import fnv
 import splitmix
-import ./guests { Line }
+import ./guests { Line, most_cards }
 
-// This leaves a seed of its own for each of a stack's lines, even if they're all identical.
-const seeds_per_sitting = 100
+// This leaves a seed of its own for each of a stack's lines, even if they're all identical. So a
+// change to that limit changes every card's ink.
+const seeds_per_sitting = most_cards
 
 // How many times each card has been written again, by its first seed. A line that has left the list
 // keeps its count, since it may be on its way to another place.

@@ -1,6 +1,6 @@
 // A stack is one message, to be written on a card for each line of a guest list.
 import ./form { Form }
-import ./guests { GuestList }
+import ./guests { GuestList, most_cards }
 import ./hand { Hand }
 import ./job { Job }
 import ./manner { Manner }
@@ -8,8 +8,6 @@ import ./note { Note }
 import ./obstacle { Obstacle, note_for }
 import ./script
 import ./sittings { Rewrites, seed_of }
-
-const most_cards = 100
 
 pub data Stack { form: Form, list: GuestList }
 

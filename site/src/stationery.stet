@@ -1,6 +1,6 @@
 // These are the papers and inks to choose from, and the picture of a whole note on one.
 import markup
-import ./layout { card_height, card_width }
+import ./layout { card_height, card_width, inches_high, inches_wide }
 import ./note { Letter, Note }
 import ./path_data { draws }
 import ./paths { line_path, nib_width, swell_path }
@@ -27,7 +27,7 @@ pub fn Drawing.of(letter: Letter, nib: F64) -> Drawing {
   }
 }
 
-// Both kinds of file are made from this, so they can't disagree.
+// The SVG, the PNG and the PDF are all made from this, so they can't disagree.
 pub data Picture { stationery: Stationery, lines: Text, swells: Text, nib: F64 }
 
 pub fn Picture.of(note: Note, stationery: Stationery) -> Picture {
@@ -46,7 +46,7 @@ pub fn Picture.of(note: Note, stationery: Stationery) -> Picture {
 
 pub fn Picture.svg(self) -> Text {
   file: Html = """
-    <svg xmlns="http://www.w3.org/2000/svg" width="7in" height="5in"
+    <svg xmlns="http://www.w3.org/2000/svg" width="{inches_wide}in" height="{inches_high}in"
       viewBox="0 0 {card_width} {card_height}">
       <rect width="100%" height="100%" fill="{@stationery.paper}"/>
       <path fill="none" stroke="{@stationery.ink}" stroke-width="{@nib.to_fixed(1)}"
