@@ -3,9 +3,22 @@ import ./driving { paste_list, set_stack }
 import ./edith { ediths_hand }
 import ./fixtures { note_of }
 import ./paths { line_path }
-import ./reading { ink_of, place_of, written }
+import ./reading { ink_of, place_of, saved_pages, written }
 
 with test_tabs
+
+test "README.md's stack works just as it's shown" {
+  set_time_limit(120s)
+  tab = open_tab("/")
+  tab.click("Borrow Edith’s")
+  lines = ["Name | Gift", "Ann | teapot", "Ben | towels"]
+  set_stack(tab, "Dear \{name},\nThank you for the \{gift}.", lines)
+  expect written(tab) == "Dear Ann,\nThank you for the teapot."
+  tab.click("Next")
+  expect written(tab) == "Dear Ben,\nThank you for the towels."
+  tab.click("Save all the cards")
+  expect saved_pages(tab).size == 2
+}
 
 test "each line is a card, with its own cells and its own count" {
   tab = open_tab("/")
